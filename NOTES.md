@@ -1,0 +1,22 @@
+# Notes
+
+## Open questions
+SPEC.md is a short brief, so these were decided here. The owner may want them otherwise.
+
+- **What makes one plan better?** Less unmet need comes first, then less spare cash left in kiosks,
+  then a shorter distance. There's no price on a kilometre and no limit on the length of a day, so
+  the new route can be longer than the old one, even for the sake of a few shillings.
+- **Who goes without when there isn't enough cash?** Unmet need is one total, and no kiosk has
+  priority. A distant kiosk may get nothing while nearer ones get all they need.
+- **May a kiosk be served in part, or twice?** In part, yes. Twice, no, and the courier doesn't go
+  back to the depot midway. So a shortage above the insured limit is never met in full.
+- **How far apart are two kiosks?** There's no road map, so it's the straight line over the Earth.
+
+## Rules that must always hold
+1. The courier's cash never falls below zero or exceeds the insured limit.
+2. Starting cash plus collections minus deliveries equals the cash returned, to the shilling.
+3. No kiosk is left below its reserve by a collection.
+4. No kiosk is visited twice, gives more than its estimated surplus, or gets more than its estimated
+   shortage.
+5. The unmet need that's reported is exactly the shortage that the plan leaves.
+6. The new plan is never worse than the old planner's.
