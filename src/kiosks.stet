@@ -1,0 +1,107 @@
+// What's known about each kiosk, and how it's read from a CSV file.
+import csv
+import unicode
+import ./places { Latitude, Longitude, Place }
+
+// This is several times all the banknotes in Kenya. It keeps sums far from overflowing.
+pub const max_shillings = 1_000_000_000_000
+
+pub type Shillings = Int where 0 <= it <= max_shillings
+
+// The cash that customers paid in and took out on one past day.
+pub data Trade { deposits: Shillings, withdrawals: Shillings }
+
+pub data Kiosk {
+  name: Text,
+  place: Place,
+  cash: Shillings,
+  reserve: Shillings,
+  history: List<Trade>,  // oldest first
+}
+
+pub data InvalidRow { line: Int, problem: Problem }
+
+pub table Problem | message: LogLine {
+  blank_name      | "the name is blank"
+  repeated_name   | "an earlier kiosk has the same name"
+  bad_deposits    | "deposits must be whole shillings for each day, as in 12000;9500"
+  bad_withdrawals | "withdrawals must be whole shillings for each day, as in 12000;9500"
+  uneven_history  | "deposits and withdrawals must cover the same number of days"
+}
+
+InvalidRow is Shown {
+  fn text(self) -> LogLine { "line {@line}: {@problem.message}" }
+}
+
+pub data NoKiosks {}
+
+NoKiosks is Shown {
+  fn text(self) -> LogLine { "there are no kiosks" }
+}
+
+data Row {
+  name: Text,
+  latitude: Latitude,
+  longitude: Longitude,
+  cash: Shillings,
+  reserve: Shillings,
+  deposits: Text,
+  withdrawals: Text,
+}
+
+Row is csv.Csv
+
+pub fn parse(text: Str) -> List<Kiosk> {
+  var reader = csv.named_reader(text, ',')
+  reader.rename_columns(name => name.trim().lower_ascii())
+
+  var kiosks = List<Kiosk>(), names = Set<Text>()
+  while reader.next() {
+    // This is how a spreadsheet saves a blank row.
+    if reader.row.all(cell => cell.is_blank()) { continue }
+
+    line = reader.line
+    kiosk = reader.decode<Row>().kiosk() catch Problem(problem) {
+      fail InvalidRow { line, problem }
+    }
+
+    // One kiosk on two rows could have its spare cash collected twice.
+    if not names.add(unicode.name_key(kiosk.name)) {
+      fail InvalidRow { line, problem: :repeated_name }
+    }
+
+    kiosks.push(kiosk)
+  }
+
+  if kiosks.is_empty() { fail NoKiosks {} }
+  kiosks
+}
+
+fn Row.kiosk(self) -> Kiosk {
+  name = unicode.trim(@name)
+  if name.is_empty() { fail Problem.blank_name }
+
+  deposits = parse_days(@deposits) else fail Problem.bad_deposits
+  withdrawals = parse_days(@withdrawals) else fail Problem.bad_withdrawals
+  if deposits.size != withdrawals.size { fail Problem.uneven_history }
+
+  Kiosk {
+    name,
+    place: Place { latitude: @latitude, longitude: @longitude },
+    cash: @cash,
+    reserve: @reserve,
+    history: List.filled_by(deposits.size, day => Trade {
+      deposits: deposits[day],
+      withdrawals: withdrawals[day],
+    }),
+  }
+}
+
+// Reads a cell such as "12000;9500". A new kiosk's cell is blank.
+fn parse_days(cell: Str) -> List<Shillings>? {
+  var amounts = List<Shillings>()
+  if cell.is_blank() { return amounts }
+
+  for part in cell.split(';') { amounts.push(try Shillings.of(try part.trim().to_int())) }
+  amounts
+}

@@ -1,0 +1,72 @@
+const header = "name,latitude,longitude,cash,reserve,deposits,withdrawals\n"
+
+fn refusal(text: Str) -> Text {
+  _ = parse(text) catch e { return "{e}" }
+  "accepted"
+}
+
+test "a row is read" {
+  expect parse("{header} Kibera ,-1.5,36.75,900,200,10; 20,30;40\n") == [
+    Kiosk {
+      name: "Kibera",
+      place: Place { latitude: -1.5, longitude: 36.75 },
+      cash: 900,
+      reserve: 200,
+      history: [Trade { deposits: 10, withdrawals: 30 }, Trade { deposits: 20, withdrawals: 40 }],
+    },
+  ]
+}
+
+test "a spreadsheet's headings, extra columns and blank rows are accepted" {
+  kiosks = parse(
+    "Owner, Name,Cash,Reserve,Latitude,Longitude,Deposits,Withdrawals\r\n,,,,,,,\r\nAnn,A,9,2,0,36,,\r\n"
+  )
+  expect kiosks.map(kiosk => (kiosk.cash, kiosk.reserve, kiosk.history.size)) == [(9, 2, 0)]
+}
+
+test "a mistake is refused with its line" {
+  expect parse("{header} ,0,0,1,1,,") fails InvalidRow { line: 2, problem: :blank_name }
+  expect parse("{header}Ruai,0,0,1,1,,\nRUAI ,1,1,1,1,,") fails InvalidRow {
+    line: 3,
+    problem: :repeated_name,
+  }
+
+  expect parse("{header}A,0,0,1,1,1;2,3") fails InvalidRow { line: 2, problem: :uneven_history }
+
+  bad = each("-1", "1.5", "12 000", "1;", "1000000000001")
+  expect parse("{header}A,0,0,1,1,{bad},3") fails InvalidRow { line: 2, problem: :bad_deposits }
+  expect parse("{header}A,0,0,1,1,3,{bad}") fails InvalidRow { line: 2, problem: :bad_withdrawals }
+}
+
+test "a number that's out of range is refused with its column" {
+  expect parse("{header}A,{each("91", "NaN", "")},0,1,1,,") fails csv.RecordError {
+    column: "latitude",
+    line: 2,
+    ..,
+  }
+
+  expect parse("{header}A,0,-181,1,1,,") fails csv.RecordError { column: "longitude", line: 2, .. }
+  expect parse("{header}A,0,0,{each("-1", "0.5", "1000000000001")},1,,") fails csv.RecordError {
+    column: "cash",
+    line: 2,
+    ..,
+  }
+
+  expect parse("{header}A,0,0,1,,,") fails csv.RecordError { column: "reserve", line: 2, .. }
+}
+
+test "a missing column is refused" {
+  expect refusal("name,latitude,longitude,cash,deposits,withdrawals\nA,0,0,1,,")
+    == "reserve: there's no column with this name, on line 2"
+}
+
+test "a file with no kiosks is refused" {
+  expect parse(each("", header, "something else\n")) fails NoKiosks {}
+}
+
+test "a damaged file is read or refused, and never causes a panic" (position: u16, byte: u8?) {
+  var bytes = concat([header, "\"A, B\",-1.5,36.75,900,200,10;20,30;40\nC,0,0,1,1,,\n"])
+  at = Int(position) % bytes.size
+  if byte is some(new_byte) { bytes[at] = new_byte } else { bytes.truncate(at) }
+  _ = refusal(bytes.utf8_lossy())
+}
