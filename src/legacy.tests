@@ -1,0 +1,51 @@
+// These tests run the real Python.
+import ./kiosks { Trade, max_shillings }
+import ./samples { courier, kiosk }
+
+fn answer(kiosks: [Kiosk], courier: Courier) -> Answer {
+  :ok(given) = OldPlanner.plan(kiosks, courier) else panic("the old planner didn't answer")
+  given
+}
+
+fn route(kiosks: [Kiosk], courier: Courier) -> List<(Int, Int)> {
+  answer(kiosks, courier).visits.map(visit => (Int(visit.kiosk), visit.amount))
+}
+
+fn trade(deposits: Int, withdrawals: Int) -> Trade { Trade { deposits, withdrawals } }
+
+test "an estimate weighs recent days more, and rounds down" {
+  kiosks = [
+    kiosk(1, 50),
+    kiosk(2, 50, [trade(300, 0), trade(100, 700)]),  // (300 - 2 * 600) / 3 = -300
+    kiosk(3, 0, [trade(0, 1), trade(0, 0)]),
+    kiosk(4, 0, [trade(2, 0), trade(0, 0)]),
+  ]
+
+  expect answer(kiosks, courier(0, 100)).estimates == [50, -250, -1, 0]
+}
+
+test "the largest estimates fit" {
+  most = max_shillings
+  full = Kiosk { ..kiosk(1, 0, [trade(most, 0)]), cash: most, reserve: 0 }
+  dry = Kiosk { ..kiosk(2, 0, [trade(0, most)]), cash: 0, reserve: most }
+  expect answer([full, dry], courier(0, most)).estimates == [2 * most, -2 * most]
+}
+
+test "it goes to the nearest kiosk that it can serve in full" {
+  kiosks = [kiosk(1, -60), kiosk(2, 20), kiosk(5, 50), kiosk(3, 0)]
+  expect route(kiosks, courier(0, 100)) == [(1, 20), (2, 50), (0, -60)]
+}
+
+test "a kiosk is served in part when none can be served in full" {
+  kiosks = [kiosk(1, 500), kiosk(2, -300), kiosk(3, -400)]
+  expect route(kiosks, courier(30, 100)) == [(0, 70), (1, -100)]
+}
+
+test "a tie goes to the earlier kiosk" {
+  expect route([kiosk(1, 5), kiosk(-1, 6)], courier(0, 100)) == [(0, 5), (1, 6)]
+}
+
+test "deposits that are only expected aren't collected" {
+  kiosks = [kiosk(1, 10, [trade(80, 0)]), kiosk(2, -10, [trade(80, 0)])]
+  expect route(kiosks, courier(20, 1000)) == [(0, 10)]
+}

@@ -1,0 +1,25 @@
+// Small inputs for the tests. Everything is on the equator, east or west of the depot.
+import ./days { Courier }
+import ./kiosks { Kiosk, Shillings, Trade }
+import ./places { Place }
+
+pub const reserve = 1000
+
+// A step is a hundredth of a degree, which is 1,112 metres.
+pub fn place(steps_east: Int) -> Place {
+  Place { latitude: 0.0, longitude: F64(steps_east) / 100.0 }
+}
+
+pub fn courier(starting_cash: Shillings, limit: Shillings) -> Courier {
+  Courier { depot: place(0), starting_cash, limit }
+}
+
+pub fn kiosk(steps_east: Int, above_reserve: Int, history: [Trade] = []) -> Kiosk {
+  Kiosk {
+    name: "at {steps_east}",
+    place: place(steps_east),
+    cash: reserve + above_reserve,
+    reserve,
+    history,
+  }
+}
