@@ -1,5 +1,5 @@
 // Small inputs for the tests. Everything is on the equator, east or west of the depot.
-import ./days { Courier }
+import ./days { Courier, Day, Site }
 import ./kiosks { Kiosk, Shillings, Trade }
 import ./places { Place }
 
@@ -22,4 +22,10 @@ pub fn kiosk(steps_east: Int, above_reserve: Int, history: [Trade] = []) -> Kios
     reserve,
     history,
   }
+}
+
+// Each kiosk is given as its steps east and its surplus.
+pub fn day(starting_cash: Shillings, limit: Shillings, kiosks: [(Int, Int)]) -> Frozen<Day> {
+  sites = kiosks.map(((east, surplus)) => Site { kiosk: kiosk(east, surplus), estimate: surplus })
+  Frozen.of(Day { courier: courier(starting_cash, limit), sites })
 }

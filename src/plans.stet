@@ -1,0 +1,157 @@
+// A route with its amounts. Both planners' routes are built here, a stop at a time, so the claims
+// on Plan hold for everything that's printed.
+import ./days { Day }
+import ./kiosks { Shillings }
+
+// `site` is a position in the day's sites. A delivery's amount is negative. `cash` is what the
+// courier carries away from the stop.
+pub data Stop { site: Size, amount: Int, cash: Shillings }
+
+// What the courier carries after making these stops.
+pub spec fn cash_after(day: Day, stops: [Stop]) -> Int {
+  day.courier.starting_cash + stops.sum(stop => stop.amount)
+}
+
+// What these stops take from one kiosk in all.
+pub spec fn taken_from(site: Int, stops: [Stop]) -> Int {
+  stops.sum(stop => if stop.site == site { stop.amount } else { 0 })
+}
+
+pub type Plan {
+  pub readonly day: Frozen<Day>,
+  pub readonly stops: List<Stop>,
+  pub readonly collected: Int,
+  pub readonly delivered: Int,
+  pub readonly returned: Shillings,
+  pub readonly taken: List<Int>,  // the amount at each site, which is 0 if it isn't visited
+}
+  claim @taken.size == @day.sites.size
+  claim every stop in @stops {
+    stop.site < @taken.size and stop.amount != 0 and @taken[stop.site] == stop.amount
+  }
+  claim every site, amount in @taken { amount == taken_from(site, @stops) }
+
+  // The courier's cash never falls below zero or exceeds the insured limit.
+  claim every made in 0..=@stops.size {
+    0 <= cash_after(@day, @stops[..made]) <= @day.courier.limit
+  }
+  claim every at, stop in @stops { stop.cash == cash_after(@day, @stops[..at + 1]) }
+
+  // Starting cash plus collections minus deliveries equals the cash returned.
+  claim @collected == @stops.sum(stop => max(stop.amount, 0))
+  claim @delivered == @stops.sum(stop => max(-stop.amount, 0))
+  claim @day.courier.starting_cash + @collected - @delivered == @returned
+  claim @returned == cash_after(@day, @stops)
+
+  // No kiosk is left below its reserve by a collection.
+  claim every at, site in @day.sites {
+    if @taken[at] > 0 { site.kiosk.cash - @taken[at] >= site.kiosk.reserve }
+  }
+
+  // No kiosk is visited twice, gives more than its surplus, or gets more than its shortage.
+  claim every later in 0..@stops.size {
+    every earlier in 0..later { @stops[earlier].site != @stops[later].site }
+  }
+  claim every at, site in @day.sites {
+    min(site.estimate, 0) <= @taken[at] <= max(site.estimate, 0)
+  }
+
+pub table Refusal | message: LogLine {
+  unknown_kiosk   | "there's no such kiosk"
+  second_visit    | "the kiosk was already visited"
+  no_amount       | "no cash changes hands"
+  above_spare     | "it collects more than the kiosk can spare"
+  above_shortage  | "it delivers more than the kiosk needs"
+  above_limit     | "the courier's cash would exceed the insured limit"
+  below_zero      | "the courier's cash would fall below zero"
+}
+
+// A plan in which the courier stays at the depot.
+pub fn Plan.new(day: Frozen<Day>) -> Plan {
+  claim identical(result.day, day) and result.stops.is_empty()
+
+  Plan {
+    day,
+    stops: [],
+    collected: 0,
+    delivered: 0,
+    returned: day.courier.starting_cash,
+    taken: List.filled(day.sites.size, 0),
+  }
+}
+
+pub fn Plan.refusal(self, site: Size, amount: Int) -> Refusal? {
+  if site >= @day.sites.size { return :unknown_kiosk }
+  if @taken[site] != 0 { return :second_visit }
+  if amount == 0 { return :no_amount }
+  if amount > @day.sites[site].spare() { return :above_spare }
+  if amount < -@day.sites[site].shortage() { return :above_shortage }
+  if @returned + amount > @day.courier.limit { return :above_limit }
+  if @returned + amount < 0 { return :below_zero }
+  none
+}
+
+pub fn Plan.add_stop(edit self, site: Size, amount: Int) {
+  proved require @refusal(site, amount) is none
+  claim identical(@day, old @day)
+  claim @stops == old @stops + [Stop { site, amount, cash: @returned }]
+
+  @returned += amount
+  @collected += max(amount, 0)
+  @delivered += max(-amount, 0)
+  @taken[site] = amount
+  @stops.push(Stop { site, amount, cash: @returned })
+}
+
+// Goes to a kiosk next, and collects or delivers as much as possible. If that's nothing, there's no
+// stop. For a given order of kiosks, no other amounts leave less need unmet.
+pub fn Plan.serve(edit self, site: Size) {
+  require site < @taken.size and @taken[site] == 0
+  claim identical(@day, old @day)
+  claim @taken[site] == @day.sites[site].full_amount()
+    or @returned == 0
+    or @returned == @day.courier.limit
+
+  amount = @day.sites[site].full_amount().clamp(-@returned, @day.courier.limit - @returned)
+  if amount != 0 { @add_stop(site, amount) }
+}
+
+pub fn Plan.serving(day: Frozen<Day>, order: [Size]) -> Plan {
+  claim identical(result.day, day)
+
+  var plan = Plan.new(day)
+  for site in order { plan.serve(site) }
+  plan
+}
+
+// The shortage that's left at one kiosk.
+pub fn Plan.unmet_at(self, site: Size) -> Int {
+  require site < @taken.size
+  claim result == max(taken_from(site, @stops) - @day.sites[site].estimate, 0)
+
+  @day.sites[site].shortage() + min(@taken[site], 0)
+}
+
+pub fn Plan.unmet(self) -> Int {
+  claim result == range_list(0, @taken.size)
+    .sum(site => max(taken_from(site, @stops) - @day.sites[site].estimate, 0))
+
+  var total = 0
+  for site in 0..@taken.size { total += @unmet_at(site) }
+  total
+}
+
+// The spare cash that stays in the kiosks.
+pub fn Plan.uncollected(self) -> Int { @day.sites.sum(site => Int(site.spare())) - @collected }
+
+// The length of the route, from the depot and back to it.
+pub fn Plan.metres(self) -> Int {
+  var here = @day.courier.depot, total = 0
+  for stop in @stops {
+    next = @day.sites[stop.site].kiosk.place
+    total += here.metres_to(next)
+    here = next
+  }
+
+  total + here.metres_to(@day.courier.depot)
+}

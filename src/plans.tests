@@ -1,0 +1,40 @@
+import ./days { Site }
+import ./samples { courier, day, kiosk }
+
+test "each stop moves as much as the kiosk and the courier's cash allow" {
+  plan =
+    Plan.serving(day(30, 100, [(1, 500), (2, 5), (3, -40), (4, -90), (5, -7)]), [0, 1, 2, 3, 4])
+  expect plan.stops == [
+    Stop { site: 0, amount: 70, cash: 100 },
+    Stop { site: 2, amount: -40, cash: 60 },
+    Stop { site: 3, amount: -60, cash: 0 },
+  ]
+
+  expect (plan.collected, plan.delivered, plan.returned) == (70, 100, 0)
+  expect (plan.unmet(), plan.uncollected()) == (37, 435)
+  expect plan.metres() == 1112 + 2224 + 1112 + 4448
+}
+
+test "a plan with no stops returns the starting cash" {
+  plan = Plan.new(day(30, 100, [(1, 5), (2, -8)]))
+  expect (plan.returned, plan.unmet(), plan.uncollected(), plan.metres()) == (30, 8, 5, 0)
+}
+
+test "an estimate that's too hopeful can't take a kiosk below its reserve" {
+  sites = [Site { kiosk: kiosk(1, 10), estimate: 90 }, Site { kiosk: kiosk(2, -10), estimate: 90 }]
+  plan = Plan.serving(Frozen.of(Day { courier: courier(20, 1000), sites }), [0, 1])
+  expect plan.taken == [10, 0]
+}
+
+test "a stop is refused one shilling past each rule, and allowed at it" {
+  plan = Plan.serving(day(30, 100, [(1, 10), (2, 20), (3, -20), (4, 500), (5, -500)]), [0])
+  expect plan.refusal(5, 1) == :unknown_kiosk
+  expect plan.refusal(0, 1) == :second_visit
+  expect plan.refusal(1, 0) == :no_amount
+  expect plan.refusal(1, 21) == :above_spare and plan.refusal(1, 20) is none
+  expect plan.refusal(2, -21) == :above_shortage and plan.refusal(2, -20) is none
+  expect plan.refusal(3, 61) == :above_limit and plan.refusal(3, 60) is none
+  expect plan.refusal(4, -41) == :below_zero and plan.refusal(4, -40) is none
+  expect plan.refusal(1, Int.min_value()) == :above_shortage
+  expect plan.refusal(2, Int.max_value()) == :above_spare
+}
