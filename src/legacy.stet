@@ -1,6 +1,7 @@
 // Calls the old Python planner, legacy/old_planner.py. legacy.py answers the port.
-import ./days { Courier, Estimate }
+import ./days { Courier, Day, Estimate, Site }
 import ./kiosks { Kiosk }
+import ./plans { Plan, Refusal }
 
 // `kiosk` is a position in the list of kiosks. A delivery's amount is negative.
 pub data Visit { kiosk: Size, amount: Int }
@@ -10,4 +11,44 @@ pub data Answer { estimates: List<Estimate>, visits: List<Visit> }
 pub port OldPlanner {
   // It only computes, and its time grows with the number of kiosks, so there's no deadline.
   plan(kiosks: [Kiosk], courier: Courier) readonly within forever -> Answer
+}
+
+pub type BadAnswer = no_answer | wrong_estimate_count | bad_stop(number: Int, refusal: Refusal)
+
+BadAnswer is Shown {
+  fn text(self) -> LogLine {
+    match self {
+      :no_answer => "the old planner gave no usable answer"
+      :wrong_estimate_count => "the old planner didn't give one estimate for each kiosk"
+      :bad_stop(number, refusal) => "the old planner's stop {number} is wrong: {refusal.message}"
+    }
+  }
+}
+
+// Returns the old planner's plan, whose day has its estimates.
+pub fn old_plan(kiosks: [Kiosk], courier: Courier) -> Plan {
+  claim if succeeds {
+    identical(result.day.courier, courier) and result.day.sites.size == kiosks.size
+  }
+
+  claim if succeeds {
+    every at, site in result.day.sites { identical(site.kiosk, kiosks[at]) }
+  }
+
+  :ok(answer) = OldPlanner.plan(kiosks, courier) else fail BadAnswer.no_answer
+  if answer.estimates.size != kiosks.size { fail BadAnswer.wrong_estimate_count }
+
+  sites =
+    List.filled_by(kiosks.size, at => Site { kiosk: kiosks[at], estimate: answer.estimates[at] })
+  var plan = Plan.new(Frozen.of(Day { courier, sites }))
+  for at, visit in answer.visits {
+    // Nothing is proved about Python, so each of its stops is checked.
+    if plan.refusal(visit.kiosk, visit.amount) is some(refusal) {
+      fail BadAnswer.bad_stop(at + 1, refusal)
+    }
+
+    plan.add_stop(visit.kiosk, visit.amount)
+  }
+
+  plan
 }

@@ -1,4 +1,4 @@
-// These tests run the real Python.
+// These tests run the real Python, unless they set its answer.
 import ./kiosks { Trade, max_shillings }
 import ./samples { courier, kiosk }
 
@@ -48,4 +48,35 @@ test "a tie goes to the earlier kiosk" {
 test "deposits that are only expected aren't collected" {
   kiosks = [kiosk(1, 10, [trade(80, 0)]), kiosk(2, -10, [trade(80, 0)])]
   expect route(kiosks, courier(20, 1000)) == [(0, 10)]
+}
+
+type Small = Int where 0 <= it <= 100
+
+test "the old planner's stops are accepted, and it leaves nobody that it could still serve" (
+  rows: List<(i8, i8, Small, Small)>,
+  starting_cash: Small,
+  room: Small,
+) {
+  kiosks = rows.map(((east, above, deposits, withdrawals)) => kiosk(east, above, [
+    trade(deposits, withdrawals),
+  ]))
+  plan = old_plan(kiosks, courier(starting_cash, starting_cash + room))
+  expect Plan.serving(plan.day, plan.stops.map(stop => stop.site)).stops == plan.stops
+  for site in 0..kiosks.size {
+    expect plan.refusal(site, 1) is not none and plan.refusal(site, -1) is not none
+  }
+}
+
+test "a wrong answer is refused" {
+  kiosks = [kiosk(1, 10), kiosk(2, -10)]
+
+  OldPlanner.plan.answer_next(:malformed)
+  expect old_plan(kiosks, courier(0, 100)) fails :no_answer
+
+  OldPlanner.plan.answer_next(:ok(Answer { estimates: [10], visits: [] }))
+  expect old_plan(kiosks, courier(0, 100)) fails :wrong_estimate_count
+
+  visits: List<Visit> = [Visit { kiosk: 0, amount: 5 }, Visit { kiosk: 1, amount: -10 }]
+  OldPlanner.plan.answer_next(:ok(Answer { estimates: [10, -10], visits }))
+  expect old_plan(kiosks, courier(0, 100)) fails :bad_stop(2, :below_zero)
 }
