@@ -18,3 +18,18 @@ pub fn Place.metres_to(self, other: Place) -> u32 {
   metres = (2.0 * earth_radius_metres * haversine.sqrt().asin()).round()
   u32(metres.to_int() else panic("a distance on the Earth is a finite number"))
 }
+
+pub Place is Shown {
+  fn text(self) -> Text { "{@latitude},{@longitude}" }
+}
+
+pub Place is FromText {
+  misfit = "must be a latitude and a longitude, as in -1.2864,36.8172"
+
+  fn read(text: Str) -> Place? {
+    (north, east) = text.cut(',')
+    latitude = try Latitude.of(try north.trim().to_float())
+    longitude = try Longitude.of(try (try east).trim().to_float())
+    Place { latitude, longitude }
+  }
+}

@@ -14,3 +14,8 @@ test "a distance is the same both ways, and zero to the same place" (a: Place, b
   expect a.metres_to(b) == b.metres_to(a)
   expect a.metres_to(a) == 0
 }
+
+test "a place is read from its latitude and longitude" {
+  expect Place.read("-1.5, 36.75") == at(-1.5, 36.75)
+  expect Place.read(each("", "1", "1,", "91,0", "0,181", "nan,0", "1,2,3")) is none
+}
