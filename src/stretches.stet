@@ -1,0 +1,77 @@
+// Stretches of a route, summed up so that joining two takes the same time however long they are.
+//
+// A point is a kiosk's position in the day's sites, or else the depot, which comes after them all.
+import ./days { Day }
+import ./plans { Plan }
+import ./swings { Swing }
+
+pub type Stretch {
+  first: Size,
+  last: Size,
+  metres: Int,
+  swing: Swing,
+  ends_run: Bool,  // It reaches the depot, so whatever follows isn't visited.
+}
+
+// What a whole route achieves.
+pub data Score { delivered: Int, collected: Int, metres: Int }
+
+pub fn Score.of(plan: Plan) -> Score {
+  Score { delivered: plan.delivered, collected: plan.collected, metres: plan.metres() }
+}
+
+// Meeting need comes first, then collecting spare cash, and then distance.
+pub fn Score.beats(self, other: Score) -> Bool {
+  if @delivered != other.delivered { return @delivered > other.delivered }
+  if @collected != other.collected { return @collected > other.collected }
+  @metres < other.metres
+}
+
+pub type Network {
+  pub readonly depot: Size,
+  starting_cash: Int,
+  stops: List<Stretch>,  // for each point, the stretch that has only that point
+  metres: List<u32>,     // a row of distances for each point
+}
+
+pub fn Network.new(day: Day) -> Network {
+  depot = day.sites.size
+  places = day.sites.map(site => site.kiosk.place) + [day.courier.depot]
+  amounts = day.sites.map(site => site.full_amount()) + [0]
+
+  stops = List.filled_by(amounts.size, point => {
+    swing = Swing.of_stop(amounts[point], day.courier.limit)
+    Stretch { first: point, last: point, metres: 0, swing, ends_run: point == depot }
+  })
+
+  metres = places.flat_map(from => places.map(to => from.metres_to(to)))
+  Network { depot, starting_cash: day.courier.starting_cash, stops, metres }
+}
+
+pub fn Network.stop(self, point: Size) -> Stretch { @stops[point] }
+
+// The start of every route, where the courier leaves the depot.
+pub fn Network.departure(self) -> Stretch { Stretch { ..@stop(@depot), ends_run: false } }
+
+pub inline fn Network.join(self, before: Stretch, after: Stretch) -> Stretch {
+  if before.ends_run { return before }
+
+  Stretch {
+    first: before.first,
+    last: after.last,
+    metres: before.metres + @metres[before.last * @stops.size + after.first] + after.metres,
+    swing: before.swing.then(after.swing),
+    ends_run: after.ends_run,
+  }
+}
+
+// The score of a stretch that goes from the departure back to the depot.
+pub inline fn Network.score(self, route: Stretch) -> Score {
+  require route.ends_run
+
+  Score {
+    delivered: route.swing.delivered_with(@starting_cash),
+    collected: route.swing.collected_with(@starting_cash),
+    metres: route.metres,
+  }
+}
