@@ -10,7 +10,7 @@ pub type Stretch {
   last: Size,
   metres: Int,
   swing: Swing,
-  ends_run: Bool,  // It reaches the depot, so whatever follows isn't visited.
+  pub readonly ends_run: Bool,  // It reaches the depot, so whatever follows isn't visited.
 }
 
 // What a whole route achieves.
