@@ -9,6 +9,7 @@ import ./kiosks { Kiosk, Shillings }
 import ./legacy
 import ./places { Place }
 import ./report
+import ./search
 
 // Plans a run that collects spare cash from some kiosks and supplies others.
 data Options {
@@ -37,7 +38,7 @@ fn run(options: Options) {
     fail Failure { exit_code: 1, message: "{e}" }
   }
 
-  io.write_stdout(report.route("Old plan", old_plan)) catch e {
+  io.write_stdout(report.of_plans(old_plan, search.improve(old_plan))) catch e {
     fail Failure { exit_code: 3, message: "the output is incomplete: {e}" }
   }
 }

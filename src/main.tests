@@ -6,6 +6,7 @@ const kiosks_csv = """
   Market,0,36.01,90000,20000,,
   Stage,0,36.02,10000,20000,0;0,30000;45000
   Clinic,0,35.98,20000,20000,5000,45000
+  Mill,0,35.995,25000,20000,,
   """
 
 fn with_tool(scene: fn()) {
@@ -20,16 +21,34 @@ fn refused(message: Str) -> CommandResult {
   CommandResult { exit_code: 2, stderr: "cashrun: {message}\n" }
 }
 
-test "the plan is printed" with scenarios {
+test "both plans are printed" with scenarios {
   expected = """
-    Old plan (amounts in KSh)
+    New plan (amounts in KSh)
     Stop  Kiosk          Collect  Deliver  Carrying
           Leave depot                        10,000
        1  Market          70,000             80,000
        2  Stage                    50,000    30,000
-       3  Clinic                   30,000         0
+       3  Mill             5,000             35,000
+       4  Clinic                   35,000         0
           Back at depot                           0
-    10,000 at the start + 70,000 collected - 80,000 delivered = 0 returned
+    10,000 at the start + 75,000 collected - 85,000 delivered = 0 returned
+
+    Still short after the new plan  Unmet need
+    Clinic                               5,000
+
+    Old plan (amounts in KSh)
+    Stop  Kiosk          Collect  Deliver  Carrying
+          Leave depot                        10,000
+       1  Mill             5,000             15,000
+       2  Market          70,000             85,000
+       3  Stage                    50,000    35,000
+       4  Clinic                   35,000         0
+          Back at depot                           0
+    10,000 at the start + 75,000 collected - 85,000 delivered = 0 returned
+
+              Stops  Distance (km)  Unmet need  Spare cash left  Lowest cash  Highest cash
+    Old plan      4           10.0       5,000                0            0        85,000
+    New plan      4            8.9       5,000                0            0        80,000
 
     """
 
@@ -44,7 +63,7 @@ test "bad input is refused" with scenarios {
     expect run_command("nothing.csv --depot 0,36 --limit 5")
       == refused("nothing.csv: no such file or folder")
     expect run_command("twice.csv --depot -1,36 --limit 5")
-      == refused("twice.csv: line 5: an earlier kiosk has the same name")
+      == refused("twice.csv: line 6: an earlier kiosk has the same name")
   })
 }
 

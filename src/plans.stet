@@ -30,6 +30,7 @@ pub type Plan {
     stop.site < @taken.size and stop.amount != 0 and @taken[stop.site] == stop.amount
   }
   claim every site, amount in @taken { amount == taken_from(site, @stops) }
+  claim @delivered == @taken.sum(amount => max(-amount, 0))
 
   // The courier's cash never falls below zero or exceeds the insured limit.
   claim every made in 0..=@stops.size {
@@ -135,9 +136,17 @@ pub fn Plan.unmet_at(self, site: Size) -> Int {
 pub fn Plan.unmet(self) -> Int {
   claim result == range_list(0, @taken.size)
     .sum(site => max(taken_from(site, @stops) - @day.sites[site].estimate, 0))
+  claim result == @day.sites.sum(site => max(-site.estimate, 0)) - @delivered
 
   var total = 0
-  for site in 0..@taken.size { total += @unmet_at(site) }
+  for at in 0..@taken.size {
+    invariant total
+      == @day.sites[..at].sum(site => max(-site.estimate, 0))
+        - @taken[..at].sum(amount => max(-amount, 0))
+
+    total += @unmet_at(at)
+  }
+
   total
 }
 

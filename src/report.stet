@@ -3,7 +3,7 @@ import unicode
 import ./plans { Plan }
 
 // A plan's stops, and then its account of the cash.
-pub fn route(title: Str, plan: Plan) -> Text {
+fn route(title: Str, plan: Plan) -> Text {
   start = plan.day.courier.starting_cash
   var rows: List<List<Text>> = [
     ["Stop", "Kiosk", "Collect", "Deliver", "Carrying"],
@@ -26,4 +26,51 @@ pub fn route(title: Str, plan: Plan) -> Text {
     + unicode.format_table(rows, [:right, :left, :right, :right, :right])
     + "{start.with_commas()} at the start + {plan.collected.with_commas()} collected"
     + " - {plan.delivered.with_commas()} delivered = {plan.returned.with_commas()} returned\n"
+}
+
+// What the command prints: the new plan, the old one, and how they compare.
+pub fn of_plans(old_plan: Plan, new_plan: Plan) -> Text {
+  var sections: List<Text> = [route("New plan", new_plan)]
+  if new_plan.unmet() > 0 { sections.push(still_short(new_plan)) }
+  sections.push(route("Old plan", old_plan))
+  sections.push(comparison(old_plan, new_plan))
+  sections.join("\n")
+}
+
+fn still_short(plan: Plan) -> Text {
+  var rows: List<List<Text>> = [["Still short after the new plan", "Unmet need"]]
+  for at, site in plan.day.sites {
+    if plan.unmet_at(at) > 0 {
+      rows.push([site.kiosk.name, plan.unmet_at(at).with_commas()])
+    }
+  }
+
+  unicode.format_table(rows, [:left, :right])
+}
+
+fn comparison(old_plan: Plan, new_plan: Plan) -> Text {
+  rows: List<List<Text>> = [
+    ["", "Stops", "Distance (km)", "Unmet need", "Spare cash left", "Lowest cash", "Highest cash"],
+    summary("Old plan", old_plan),
+    summary("New plan", new_plan),
+  ]
+
+  unicode.format_table(rows, [:left, :right, :right, :right, :right, :right, :right])
+}
+
+fn summary(title: Str, plan: Plan) -> List<Text> {
+  var lowest = plan.day.courier.starting_cash, highest = lowest
+  for stop in plan.stops {
+    (lowest, highest) = (min(lowest, stop.cash), max(highest, stop.cash))
+  }
+
+  [
+    title,
+    plan.stops.size.with_commas(),
+    (F64(plan.metres()) / 1000.0).to_fixed(1).with_commas(),
+    plan.unmet().with_commas(),
+    plan.uncollected().with_commas(),
+    lowest.with_commas(),
+    highest.with_commas(),
+  ]
 }

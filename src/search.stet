@@ -1,0 +1,36 @@
+// Looks for a better order than the old planner's.
+import ./plans { Plan }
+import ./stretches { Network, Score }
+import ./tours { Tour }
+
+pub fn improve(old_plan: Plan) -> Plan {
+  claim identical(result.day, old_plan.day)
+
+  // The new plan is never worse than the old one.
+  claim result.unmet() <= old_plan.unmet()
+  claim if result.unmet() == old_plan.unmet() { result.uncollected() <= old_plan.uncollected() }
+  claim if result.unmet() == old_plan.unmet() and result.uncollected() == old_plan.uncollected() {
+    result.metres() <= old_plan.metres()
+  }
+
+  new_plan = Plan.serving(old_plan.day, best_route(old_plan))
+  if Score.of(new_plan).beats(Score.of(old_plan)) { new_plan } else { old_plan }
+}
+
+fn best_route(old_plan: Plan) -> List<Size> {
+  network = Network.new(old_plan.day)
+  var best = Tour.new(network, starting_order(old_plan, network))
+  best.settle(network)
+  copy best.route(network)
+}
+
+// The old route, then the depot, and then the kiosks that it left out but are worth a visit.
+fn starting_order(old_plan: Plan, network: Network) -> List<Size> {
+  var order = old_plan.stops.map(stop => stop.site)
+  order.push(network.depot)
+  for at, site in old_plan.day.sites {
+    if old_plan.taken[at] == 0 and site.full_amount() != 0 { order.push(at) }
+  }
+
+  order
+}

@@ -1,0 +1,40 @@
+import ./samples { day }
+
+fn sites(plan: Plan) -> List<Size> { plan.stops.map(stop => stop.site) }
+
+test "a route that doubles back is straightened" {
+  old_plan = Plan.serving(day(0, 100, [(1, 10), (-2, 10), (5, 10), (-6, 10)]), [0, 1, 2, 3])
+  expect old_plan.metres() / 1000 == 31
+  expect improve(old_plan).metres() / 1000 == 24
+}
+
+test "a detour stays if the cash has to be fetched first" {
+  old_plan = Plan.serving(day(0, 50, [(1, 50), (2, 50), (8, -50), (9, -50)]), [0, 2, 1, 3])
+  new_plan = improve(old_plan)
+  expect new_plan.unmet() == 0 and new_plan.metres() == old_plan.metres()
+}
+
+test "more need is met, even by a longer route" {
+  old_plan = Plan.serving(day(10, 100, [(1, -60), (9, 50)]), [0])
+  new_plan = improve(old_plan)
+  expect (old_plan.unmet(), new_plan.unmet()) == (50, 0) and sites(new_plan) == [1, 0]
+}
+
+test "a distant kiosk is replaced by a near one that fills the bag as well" {
+  expect sites(improve(Plan.serving(day(0, 100, [(9, 100), (1, 300)]), [0]))) == [1]
+}
+
+test "the old plan is kept on a tie" {
+  old_plan = Plan.serving(day(0, 100, [(3, 10), (3, 20), (3, 30)]), [2, 0, 1])
+  expect improve(old_plan).stops == old_plan.stops
+}
+
+test "the courier stays at the depot if nothing can be done" {
+  today = each(
+    day(0, 100, []),
+    day(0, 100, [(1, -5), (2, 0)]),
+    day(0, 0, [(1, 5), (2, -5)]),
+    day(9, 9, [(1, 5)]),
+  )
+  expect improve(Plan.new(today)).stops.is_empty()
+}
