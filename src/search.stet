@@ -1,7 +1,8 @@
 // Looks for a better order than the old planner's.
+import random
 import ./plans { Plan }
 import ./stretches { Network, Score }
-import ./tours { Tour }
+import ./tours { Move, Tour }
 
 pub fn improve(old_plan: Plan) -> Plan {
   claim identical(result.day, old_plan.day)
@@ -21,6 +22,18 @@ fn best_route(old_plan: Plan) -> List<Size> {
   network = Network.new(old_plan.day)
   var best = Tour.new(network, starting_order(old_plan, network))
   best.settle(network)
+
+  // A settled tour is only the best among its neighbours, so shake it and let it settle again. The
+  // seed is fixed, so the same input always gives the same plan.
+  var rng = random.new(1)
+  for _ in 0..shake_count(best.order.size) {
+    var order = copy best.order
+    shake(edit order, edit rng)
+    var tour = Tour.new(network, order)
+    tour.settle(network)
+    if tour.score.beats(best.score) { best = tour }
+  }
+
   copy best.route(network)
 }
 
@@ -33,4 +46,15 @@ fn starting_order(old_plan: Plan, network: Network) -> List<Size> {
   }
 
   order
+}
+
+// Settling takes time with the square of the number of points, so a larger tour gets fewer shakes.
+fn shake_count(points: Size) -> Int { min(300, 1_000_000 / (points * points)) }
+
+// Makes two random swaps of stretches, which one move can seldom undo.
+fn shake(edit order: [Size], edit rng: random.Rng) {
+  for _ in 0..2 {
+    cuts = List.filled_by(3, _ => rng.between(0, order.size)).sorted()
+    Move.swap(cuts[0], cuts[1], cuts[2], :neither).apply(edit order)
+  }
 }

@@ -1,4 +1,7 @@
-import ./samples { day }
+import ./days { Day, Site }
+import ./kiosks { Kiosk }
+import ./places { Place }
+import ./samples { courier, day, kiosk }
 
 fn sites(plan: Plan) -> List<Size> { plan.stops.map(stop => stop.site) }
 
@@ -37,4 +40,44 @@ test "the courier stays at the depot if nothing can be done" {
     day(9, 9, [(1, 5)]),
   )
   expect improve(Plan.new(today)).stops.is_empty()
+}
+
+// Tries every way to go on from this plan.
+fn best_score(plan: Plan) -> Score {
+  var best = Score.of(plan)
+  for site, taken in plan.taken {
+    if taken != 0 { continue }
+
+    var longer = copy plan
+    longer.serve(site)
+    if longer.stops.size == plan.stops.size { continue }
+
+    score = best_score(longer)
+    if score.beats(best) { best = score }
+  }
+
+  best
+}
+
+fn scattered_day(count: Size, seed: u64) -> Frozen<Day> {
+  var rng = random.new(seed)
+  sites = List.filled_by(count, _ => {
+    surplus = rng.between(-100, 100)
+    place = Place { latitude: rng.float() - 0.5, longitude: rng.float() - 0.5 }
+    Site { kiosk: Kiosk { ..kiosk(0, surplus), place }, estimate: surplus }
+  })
+
+  limit = rng.between(50, 250)
+  Frozen.of(Day { courier: courier(rng.between(0, limit), limit), sites })
+}
+
+test "on 200 days with seven kiosks, no route beats the one that's found" {
+  set_time_limit(120s)
+  var missed = List<u64>()
+  for seed in 0..200 {
+    idle = Plan.new(scattered_day(7, u64(seed)))
+    if Score.of(improve(idle)) != best_score(idle) { missed.push(u64(seed)) }
+  }
+
+  expect missed == []
 }
