@@ -20,3 +20,19 @@ SPEC.md is a short brief, so these were decided here. The owner may want them ot
    shortage.
 5. The unmet need that's reported is exactly the shortage that the plan leaves.
 6. The new plan is never worse than the old planner's.
+
+## Other rules
+- A collection never counts on deposits that are only expected. "Spare cash" is the smaller of the
+  estimated surplus and what the kiosk holds above its reserve now.
+- A kiosk that's below its reserve gets nothing if its expected deposits would make that up.
+- An estimate is rounded down to a shilling. A kiosk with no history is expected to stay as it is.
+- The old planner goes to the nearest kiosk that it can serve in full, or if there's none, to the
+  nearest that it can serve in part. A tie goes to the earlier row.
+- Each stop collects or delivers as much as it can. A kiosk where that's nothing isn't a stop.
+- Amounts aren't rounded to banknotes.
+- If no better plan is found, the new plan is the old one.
+- The same input always gives the same plans.
+- Names that differ only in case or in the spaces around them are the same name.
+- Headings may be in any case. Other columns and blank rows are ignored.
+- A file with no kiosks is refused, and so is a kiosk whose deposits and withdrawals cover different
+  numbers of days.
