@@ -1,6 +1,7 @@
 // These tests run the real Python, unless they set its answer.
 import ./kiosks { Trade, max_shillings }
-import ./samples { courier, kiosk }
+import ./places { Latitude, Longitude, Place }
+import ./samples { courier, kiosk, kiosk_at }
 
 fn answer(kiosks: [Kiosk], courier: Courier) -> Answer {
   :ok(given) = OldPlanner.plan(kiosks, courier) else panic("the old planner didn't answer")
@@ -34,6 +35,36 @@ test "the largest estimates fit" {
 test "it goes to the nearest kiosk that it can serve in full" {
   kiosks = [kiosk(1, -60), kiosk(2, 20), kiosk(5, 50), kiosk(3, 0)]
   expect route(kiosks, courier(0, 100)) == [(1, 20), (2, 50), (0, -60)]
+}
+
+fn at(latitude: Latitude, longitude: Longitude) -> Place { Place { latitude, longitude } }
+
+// The order in which it visits kiosks at these places, when each can be served in full.
+fn visiting_order(depot: Place, places: [Place]) -> List<Int> {
+  kiosks = places.map(place => kiosk_at(place, 1))
+  route(kiosks, Courier { depot, starting_cash: 0, limit: 100 }).map(((row, _)) => row)
+}
+
+test "the nearest kiosk is measured over the Earth, in any direction" {
+  (depot, far, near) = each(
+    (at(-1.0, 37.0), at(-0.5, 37.0), at(-1.0, 37.4)),    // North counts,
+    (at(-1.0, 37.0), at(-1.5, 37.0), at(-1.0, 36.6)),    // and south,
+    (at(-1.0, 37.0), at(-1.0, 37.5), at(-1.4, 37.0)),    // and east.
+    (at(-1.0, 37.0), at(-1.0, 37.5), at(-0.7, 37.3)),    // A diagonal is shorter than both sides,
+    (at(-1.0, 37.0), at(-0.6, 37.4), at(-1.0, 37.5)),    // and longer than either.
+    (at(60.0, 10.0), at(60.6, 10.0), at(60.0, 11.0)),    // Here a degree east is half as long,
+    (at(60.0, 10.0), at(60.0, 11.0), at(60.4, 10.0)),    // and no less.
+    (at(0.0, 179.9), at(0.0, 179.0), at(0.0, -179.9)),   // Longitudes wrap around.
+    (at(-1.5, 36.0), at(1.5, -144.0), at(1.5, -143.0)),  // The first is exactly opposite.
+  )
+
+  expect visiting_order(depot, [far, near]) == [1, 0]
+  expect visiting_order(depot, [near, far]) == [0, 1]
+}
+
+test "the nearest kiosk is measured from the last stop" {
+  places = [at(-1.2, 37.0), at(-0.7, 37.0), at(-0.9, 37.0)]
+  expect visiting_order(at(-1.0, 37.0), places) == [2, 1, 0]
 }
 
 test "a kiosk is served in part when none can be served in full" {

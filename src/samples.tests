@@ -1,4 +1,4 @@
-// Small inputs for the tests. Everything is on the equator, east or west of the depot.
+// Small inputs for the tests. Unless a test gives a place, it's on the equator.
 import ./days { Courier, Day, Site }
 import ./kiosks { Kiosk, Shillings, Trade }
 import ./places { Place }
@@ -22,6 +22,10 @@ pub fn kiosk(steps_east: Int, above_reserve: Int, history: [Trade] = []) -> Kios
     reserve,
     history,
   }
+}
+
+pub fn kiosk_at(place: Place, above_reserve: Int, history: [Trade] = []) -> Kiosk {
+  Kiosk { ..kiosk(0, above_reserve, history), name: "at {place}", place }
 }
 
 // Each kiosk is given as its steps east and its surplus.

@@ -4,6 +4,7 @@
 Every figure is worked out again from the input and the printed stops, with none of the program's code.
 """
 
+import functools
 import math
 import os
 import random
@@ -47,12 +48,42 @@ def estimate(kiosk):
     return kiosk.cash - kiosk.reserve + (sum(repeated) // len(repeated) if repeated else 0)
 
 
-def distance_km(a, b):
-    def point(place):
-        north, east = map(math.radians, place)
-        return (math.cos(north) * math.cos(east), math.cos(north) * math.sin(east), math.sin(north))
+def spare_cash(kiosk):
+    return max(min(estimate(kiosk), kiosk.cash - kiosk.reserve), 0)
 
+
+def shortage(kiosk):
+    return max(-estimate(kiosk), 0)
+
+
+@functools.cache
+def point(place):
+    north, east = map(math.radians, place)
+    return (math.cos(north) * math.cos(east), math.cos(north) * math.sin(east), math.sin(north))
+
+
+def distance_km(a, b):
     return 2 * 6371 * math.asin(math.dist(point(a), point(b)) / 2)
+
+
+def nearest_first(kiosks, start, limit):
+    """The stops that NOTES.md says the old planner makes, as (name, collected, delivered, carried)."""
+    waiting = {name: (spare_cash(kiosk), shortage(kiosk)) for name, kiosk in kiosks.items()}
+    here, cash, stops = DEPOT, start, []
+    while True:
+        choices = []
+        for row, (name, (spare, need)) in enumerate(waiting.items()):
+            moved = (min(spare, limit - cash), min(need, cash))
+            if any(moved):
+                in_part = moved != (spare, need)
+                choices.append((in_part, distance_km(here, kiosks[name].place), row, name, *moved))
+        if not choices:
+            return stops
+
+        *_, name, collected, delivered = min(choices)
+        here, cash = kiosks[name].place, cash + collected - delivered
+        stops.append((name, collected, delivered, cash))
+        del waiting[name]
 
 
 def number(cell):
@@ -75,8 +106,8 @@ def audit_plan(kiosks, start, limit, section, summary):
     stops = read_stops(section)
     assert len({name for name, *_ in stops}) == len(stops), "a kiosk is visited twice"
 
-    need = {name: max(-estimate(kiosk), 0) for name, kiosk in kiosks.items()}
-    spare = {name: max(min(estimate(k), k.cash - k.reserve), 0) for name, k in kiosks.items()}
+    need = {name: shortage(kiosk) for name, kiosk in kiosks.items()}
+    spare = {name: spare_cash(kiosk) for name, kiosk in kiosks.items()}
     cash = [start]
     for name, collected, delivered, carried in stops:
         cash.append(cash[-1] + collected - delivered)
@@ -103,6 +134,7 @@ def audit(kiosks, start, limit):
     _header, old_summary, new_summary = comparison.splitlines()
     _, old_rank = audit_plan(kiosks, start, limit, old, old_summary)
     need, new_rank = audit_plan(kiosks, start, limit, new, new_summary)
+    assert read_stops(old) == nearest_first(kiosks, start, limit), "the old plan isn't nearest first"
     assert new_rank <= old_rank, "the new plan is worse"
 
     listed = [row.split() for section in still_short for row in section.splitlines()[1:]]
