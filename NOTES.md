@@ -27,7 +27,8 @@ SPEC.md is a short brief, so these were decided here. The owner may want them ot
 - A kiosk that's below its reserve gets nothing if its expected deposits would make that up.
 - An estimate is rounded down to a shilling. A kiosk with no history is expected to stay as it is.
 - The old planner goes to the nearest kiosk that it can serve in full, or if there's none, to the
-  nearest that it can serve in part. A tie goes to the earlier row.
+  nearest that it can serve in part. Distances are compared in whole metres, and a tie goes to the
+  earlier row.
 - Each stop collects or delivers as much as it can. A kiosk where that's nothing isn't a stop.
 - Amounts aren't rounded to banknotes.
 - If no better plan is found, the new plan is the old one.

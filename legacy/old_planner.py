@@ -47,6 +47,11 @@ def distance_km(a, b):
     return 2 * EARTH_RADIUS_KM * math.asin(math.sqrt(haversine))
 
 
+def distance_metres(a, b):
+    """In whole metres, so that the rounding errors of floats don't decide a tie."""
+    return round(1000 * distance_km(a, b))
+
+
 def plan_route(kiosks, depot, starting_cash, limit):
     """Returns the stops, as (index in kiosks, amount). A delivery's amount is negative.
 
@@ -64,7 +69,7 @@ def plan_route(kiosks, depot, starting_cash, limit):
         if not choices:
             return stops
 
-        nearest = min(choices, key=lambda index: distance_km(here, kiosks[index].place))
+        nearest = min(choices, key=lambda index: distance_metres(here, kiosks[index].place))
         amount = max(-cash, min(amounts[nearest], limit - cash))
         stops.append((nearest, amount))
         waiting.remove(nearest)

@@ -74,6 +74,14 @@ test "a kiosk is served in part when none can be served in full" {
 
 test "a tie goes to the earlier kiosk" {
   expect route([kiosk(1, 5), kiosk(-1, 6)], courier(0, 100)) == [(0, 5), (1, 6)]
+
+  // As floats, 36.3 is a hair closer to 36.2 than to 36.4.
+  (east, west) = (at(0.0, 36.4), at(0.0, 36.2))
+  expect visiting_order(at(0.0, 36.3), each([east, west], [west, east])) == [0, 1]
+}
+
+test "a kiosk that's nearer by a metre isn't a tie" {
+  expect visiting_order(at(0.0, 36.0), [at(0.010009, 36.0), at(0.0, 36.01)]) == [1, 0]
 }
 
 test "deposits that are only expected aren't collected" {
@@ -96,6 +104,42 @@ test "the old planner's stops are accepted, and it leaves nobody that it could s
   for site in 0..kiosks.size {
     expect plan.refusal(site, 1) is not none and plan.refusal(site, -1) is not none
   }
+}
+
+// The old planner's rule, as NOTES.md gives it, for kiosks with no history.
+fn nearest_first(kiosks: [Kiosk], courier: Courier) -> List<(Int, Int)> {
+  var stops = List<(Int, Int)>(), here = courier.depot, cash: Int = courier.starting_cash
+  loop {
+    var choices = List<(Bool, u32, Int, Int)>()
+    for row, shop in kiosks {
+      wanted = shop.cash - shop.reserve
+      amount = wanted.clamp(-cash, courier.limit - cash)
+      if amount != 0 and not stops.any(((visited, _)) => visited == row) {
+        choices.push((amount != wanted, here.metres_to(shop.place), row, amount))
+      }
+    }
+
+    (_, _, row, amount) = choices.min() else return stops
+    stops.push((row, amount))
+    here = kiosks[row].place
+    cash += amount
+  }
+}
+
+// A small grid makes ties common.
+type Block = Int where -3 <= it <= 3
+
+test "it follows its rule on a grid of streets" (
+  rows: List<(Block, Block, i8)>,
+  starting_cash: Small,
+  room: Small,
+) {
+  kiosks = rows.map(((north, east, above)) => {
+    kiosk_at(at(-1.3 + F64(north) / 10.0, 36.3 + F64(east) / 10.0), above)
+  })
+
+  driver = Courier { depot: at(-1.3, 36.3), starting_cash, limit: starting_cash + room }
+  expect route(kiosks, driver) == nearest_first(kiosks, driver)
 }
 
 test "a wrong answer is refused" {

@@ -62,8 +62,9 @@ def point(place):
     return (math.cos(north) * math.cos(east), math.cos(north) * math.sin(east), math.sin(north))
 
 
-def distance_km(a, b):
-    return 2 * 6371 * math.asin(math.dist(point(a), point(b)) / 2)
+def distance(a, b):
+    """In whole metres."""
+    return round(2 * 6_371_000 * math.asin(math.dist(point(a), point(b)) / 2))
 
 
 def nearest_first(kiosks, start, limit):
@@ -76,7 +77,7 @@ def nearest_first(kiosks, start, limit):
             moved = (min(spare, limit - cash), min(need, cash))
             if any(moved):
                 in_part = moved != (spare, need)
-                choices.append((in_part, distance_km(here, kiosks[name].place), row, name, *moved))
+                choices.append((in_part, distance(here, kiosks[name].place), row, name, *moved))
         if not choices:
             return stops
 
@@ -121,7 +122,7 @@ def audit_plan(kiosks, start, limit, section, summary):
     assert account == [start, sum(s[1] for s in stops), sum(s[2] for s in stops), cash[-1]]
 
     places = [DEPOT, *(kiosks[name].place for name, *_ in stops), DEPOT]
-    metres = sum(round(1000 * distance_km(a, b)) for a, b in zip(places, places[1:]))
+    metres = sum(distance(a, b) for a, b in zip(places, places[1:]))
     unmet, left = sum(need.values()), sum(spare.values())
     count, km, *amounts = summary.split()[2:]
     assert km == f"{metres / 1000:,.1f}" and number(count) == len(stops), summary
