@@ -31,6 +31,8 @@ SPEC.md is a short brief, so these were decided here. The owner may want them ot
   earlier row.
 - Each stop collects or delivers as much as it can. A kiosk where that's nothing isn't a stop.
 - Amounts aren't rounded to banknotes.
+- A route's length is the sum of its legs, each to the nearest metre. It's printed to a tenth of a
+  kilometre, with a half rounded up.
 - If no better plan is found, the new plan is the old one.
 - The same input always gives the same plans.
 - Names that differ only in case or in the spaces around them are the same name.

@@ -67,10 +67,18 @@ fn summary(title: Str, plan: Plan) -> List<Text> {
   [
     title,
     plan.stops.size.with_commas(),
-    (F64(plan.metres()) / 1000.0).to_fixed(1).with_commas(),
+    kilometres(plan.metres()),
     plan.unmet().with_commas(),
     plan.uncollected().with_commas(),
     lowest.with_commas(),
     highest.with_commas(),
   ]
+}
+
+// To the nearest tenth, with a half rounded up. A float would round some halves down.
+fn kilometres(metres: Int) -> Text {
+  require metres >= 0
+
+  tenths = (metres + 50) / 100
+  "{(tenths / 10).with_commas()}.{tenths % 10}"
 }

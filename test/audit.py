@@ -11,6 +11,7 @@ import random
 import re
 import subprocess
 from collections import namedtuple
+from decimal import ROUND_HALF_UP, Decimal
 
 DEPOT = (-1.28, 36.82)
 
@@ -87,6 +88,10 @@ def nearest_first(kiosks, start, limit):
         del waiting[name]
 
 
+def kilometres(metres):
+    return f"{(Decimal(metres) / 1000).quantize(Decimal('0.1'), ROUND_HALF_UP):,}"
+
+
 def number(cell):
     return int(cell.replace(",", "").strip() or 0)
 
@@ -125,7 +130,7 @@ def audit_plan(kiosks, start, limit, section, summary):
     metres = sum(distance(a, b) for a, b in zip(places, places[1:]))
     unmet, left = sum(need.values()), sum(spare.values())
     count, km, *amounts = summary.split()[2:]
-    assert km == f"{metres / 1000:,.1f}" and number(count) == len(stops), summary
+    assert km == kilometres(metres) and number(count) == len(stops), summary
     assert list(map(number, amounts)) == [unmet, left, min(cash), max(cash)], summary
     return need, (unmet, left, metres)
 
@@ -151,6 +156,12 @@ def main():
         for _ in range(12):
             limit = rng.randint(0, most)
             audit(generate(rng, rng.randint(1, 25), most), rng.randint(0, limit), limit)
+
+    # These round trips end halfway between two tenths of a kilometre.
+    for metres in (49_150, 49_250):
+        place = (DEPOT[0] + math.degrees(metres / 2 / 6_371_000), DEPOT[1])
+        old_rank, _ = audit({"K0": Kiosk(place, 1, 0, [], [])}, 0, 1)
+        assert old_rank == (0, 0, metres)
 
     old_rank, new_rank = audit(generate(rng, 1500, 150_000), 50_000, 250_000)
     assert new_rank < old_rank, "a large route wasn't improved"
