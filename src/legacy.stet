@@ -25,6 +25,16 @@ BadAnswer is Shown {
   }
 }
 
+// The plan has just the answer's estimates and stops, in the same order.
+pub spec fn follows(plan: Plan, answer: Answer) -> Bool {
+  plan.day.sites.size == answer.estimates.size
+    and plan.stops.size == answer.visits.size
+    and every at, site in plan.day.sites { site.estimate == answer.estimates[at] }
+    and every at, stop in plan.stops {
+      stop.site == answer.visits[at].kiosk and stop.amount == answer.visits[at].amount
+    }
+}
+
 // Returns the old planner's plan, whose day has its estimates.
 pub fn old_plan(kiosks: [Kiosk], courier: Courier) -> Plan {
   claim if succeeds {
@@ -35,6 +45,16 @@ pub fn old_plan(kiosks: [Kiosk], courier: Courier) -> Plan {
     every at, site in result.day.sites { identical(site.kiosk, kiosks[at]) }
   }
 
+  // The Python is asked once, about these kiosks and this courier.
+  claim OldPlanner.plan.calls.size == 1
+  claim before OldPlanner.plan(asked_kiosks, asked_courier) {
+    identical(asked_kiosks, kiosks) and identical(asked_courier, courier)
+  }
+
+  claim if succeeds {
+    any OldPlanner.plan returned reply { reply is :ok(given) and follows(result, given) }
+  }
+
   :ok(answer) = OldPlanner.plan(kiosks, courier) else fail BadAnswer.no_answer
   if answer.estimates.size != kiosks.size { fail BadAnswer.wrong_estimate_count }
 
@@ -42,6 +62,11 @@ pub fn old_plan(kiosks: [Kiosk], courier: Courier) -> Plan {
     List.filled_by(kiosks.size, at => Site { kiosk: kiosks[at], estimate: answer.estimates[at] })
   var plan = Plan.new(Frozen.of(Day { courier, sites }))
   for at, visit in answer.visits {
+    invariant plan.stops.size == at
+    invariant every made, stop in plan.stops {
+      stop.site == answer.visits[made].kiosk and stop.amount == answer.visits[made].amount
+    }
+
     // Nothing is proved about Python, so each of its stops is checked.
     if plan.refusal(visit.kiosk, visit.amount) is some(refusal) {
       fail BadAnswer.bad_stop(at + 1, refusal)
