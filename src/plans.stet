@@ -2,6 +2,7 @@
 // on Plan hold for everything that's printed.
 import ./days { Day }
 import ./kiosks { Shillings }
+import ./places { Place }
 
 // `site` is a position in the day's sites. A delivery's amount is negative. `cash` is what the
 // courier carries away from the stop.
@@ -17,6 +18,32 @@ pub spec fn taken_from(site: Int, stops: [Stop]) -> Int {
   stops.sum(stop => if stop.site == site { stop.amount } else { 0 })
 }
 
+// The shortage that these stops leave, over all the kiosks.
+pub spec fn need_left(day: Day, stops: [Stop]) -> Int {
+  range_list(0, day.sites.size).sum(at => max(taken_from(at, stops) - day.sites[at].estimate, 0))
+}
+
+// The cash that could still be collected after these stops, over all the kiosks.
+pub spec fn spare_left(day: Day, stops: [Stop]) -> Int {
+  range_list(0, day.sites.size).sum(at => {
+    site = day.sites[at]
+    max(min(site.estimate, site.kiosk.cash - site.kiosk.reserve) - max(taken_from(at, stops), 0), 0)
+  })
+}
+
+// Where the courier is after making this many of the stops. The run starts and ends at the depot.
+spec fn place_after(day: Day, stops: [Stop], made: Int) -> Place {
+  stop = stops.get(made - 1) else return day.courier.depot
+  site = day.sites.get(stop.site) else return day.courier.depot
+  site.kiosk.place
+}
+
+// The length of the first few legs of a run. A whole run has one more leg than it has stops.
+pub spec fn legs_length(day: Day, stops: [Stop], legs: Int) -> Int {
+  range_list(0, legs)
+    .sum(made => Int(place_after(day, stops, made).metres_to(place_after(day, stops, made + 1))))
+}
+
 pub type Plan {
   pub readonly day: Frozen<Day>,
   pub readonly stops: List<Stop>,
@@ -30,6 +57,7 @@ pub type Plan {
     stop.site < @taken.size and stop.amount != 0 and @taken[stop.site] == stop.amount
   }
   claim every site, amount in @taken { amount == taken_from(site, @stops) }
+  claim @collected == @taken.sum(amount => max(amount, 0))
   claim @delivered == @taken.sum(amount => max(-amount, 0))
 
   // The courier's cash never falls below zero or exceeds the insured limit.
@@ -56,6 +84,19 @@ pub type Plan {
   claim every at, site in @day.sites {
     min(site.estimate, 0) <= @taken[at] <= max(site.estimate, 0)
   }
+
+// Less unmet need comes first, then less spare cash left in the kiosks, and then a shorter route.
+pub spec fn is_better(day: Day, stops: [Stop], others: [Stop]) -> Bool {
+  if need_left(day, stops) != need_left(day, others) {
+    return need_left(day, stops) < need_left(day, others)
+  }
+
+  if spare_left(day, stops) != spare_left(day, others) {
+    return spare_left(day, stops) < spare_left(day, others)
+  }
+
+  legs_length(day, stops, stops.size + 1) < legs_length(day, others, others.size + 1)
+}
 
 pub table Refusal | message: LogLine {
   unknown_kiosk   | "there's no such kiosk"
@@ -125,6 +166,15 @@ pub fn Plan.serving(day: Frozen<Day>, order: [Size]) -> Plan {
   plan
 }
 
+// Every shilling that's delivered is one less of need, and every one that's collected is one less
+// of spare cash.
+pub proof fn moved_cash_is_not_left(plan: Plan) {
+  claim need_left(plan.day, plan.stops)
+    == plan.day.sites.sum(site => max(-site.estimate, 0)) - plan.delivered
+  claim spare_left(plan.day, plan.stops)
+    == plan.day.sites.sum(site => Int(site.spare())) - plan.collected
+}
+
 // The shortage that's left at one kiosk.
 pub fn Plan.unmet_at(self, site: Size) -> Int {
   require site < @taken.size
@@ -134,8 +184,7 @@ pub fn Plan.unmet_at(self, site: Size) -> Int {
 }
 
 pub fn Plan.unmet(self) -> Int {
-  claim result == range_list(0, @taken.size)
-    .sum(site => max(taken_from(site, @stops) - @day.sites[site].estimate, 0))
+  claim result == need_left(@day, @stops)
   claim result == @day.sites.sum(site => max(-site.estimate, 0)) - @delivered
 
   var total = 0
@@ -151,12 +200,21 @@ pub fn Plan.unmet(self) -> Int {
 }
 
 // The spare cash that stays in the kiosks.
-pub fn Plan.uncollected(self) -> Int { @day.sites.sum(site => Int(site.spare())) - @collected }
+pub fn Plan.uncollected(self) -> Int {
+  claim result == spare_left(@day, @stops)
+
+  @day.sites.sum(site => Int(site.spare())) - @collected
+}
 
 // The length of the route, from the depot and back to it.
 pub fn Plan.metres(self) -> Int {
+  claim result == legs_length(@day, @stops, @stops.size + 1)
+
   var here = @day.courier.depot, total = 0
-  for stop in @stops {
+  for at, stop in @stops {
+    invariant identical(here, place_after(@day, @stops, at))
+    invariant total == legs_length(@day, @stops, at)
+
     next = @day.sites[stop.site].kiosk.place
     total += here.metres_to(next)
     here = next

@@ -1,6 +1,6 @@
 // Looks for a better order than the old planner's.
 import random
-import ./plans { Plan }
+import ./plans { Plan, is_better, moved_cash_is_not_left }
 import ./stretches { Network, Score }
 import ./tours { Move, Tour }
 
@@ -14,7 +14,12 @@ pub fn improve(old_plan: Plan) -> Plan {
     result.metres() <= old_plan.metres()
   }
 
+  // Judged by the stops alone, it's better, or else it's the old plan.
+  claim is_better(old_plan.day, result.stops, old_plan.stops) or identical(result, old_plan)
+
   new_plan = Plan.serving(old_plan.day, best_route(old_plan))
+  proof moved_cash_is_not_left(old_plan)
+  proof moved_cash_is_not_left(new_plan)
   if Score.of(new_plan).beats(Score.of(old_plan)) { new_plan } else { old_plan }
 }
 

@@ -2,7 +2,7 @@
 //
 // A point is a kiosk's position in the day's sites, or else the depot, which comes after them all.
 import ./days { Day }
-import ./plans { Plan }
+import ./plans { Plan, legs_length }
 import ./swings { Swing }
 
 pub type Stretch {
@@ -17,6 +17,9 @@ pub type Stretch {
 pub data Score { delivered: Int, collected: Int, metres: Int }
 
 pub fn Score.of(plan: Plan) -> Score {
+  claim result.delivered == plan.delivered and result.collected == plan.collected
+  claim result.metres == legs_length(plan.day, plan.stops, plan.stops.size + 1)
+
   Score { delivered: plan.delivered, collected: plan.collected, metres: plan.metres() }
 }
 
