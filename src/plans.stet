@@ -146,24 +146,101 @@ pub fn Plan.add_stop(edit self, site: Size, amount: Int) {
 }
 
 // Goes to a kiosk next, and collects or delivers as much as possible. If that's nothing, there's no
-// stop. For a given order of kiosks, no other amounts leave less need unmet.
+// stop.
 pub fn Plan.serve(edit self, site: Size) {
   require site < @taken.size and @taken[site] == 0
   claim identical(@day, old @day)
   claim @taken[site] == @day.sites[site].full_amount()
     or @returned == 0
     or @returned == @day.courier.limit
+  claim @collected
+    == old @collected + min(@day.sites[site].spare(), @day.courier.limit - old @returned)
+  claim @delivered == old @delivered + min(@day.sites[site].shortage(), old @returned)
 
   amount = @day.sites[site].full_amount().clamp(-@returned, @day.courier.limit - @returned)
   if amount != 0 { @add_stop(site, amount) }
 }
 
+// True if a courier who goes to the kiosks in this order may move these amounts, one for each. An
+// amount may be 0, to pass a kiosk by.
+pub spec fn may_move(day: Day, order: [Size], amounts: [Int]) -> Bool {
+  amounts.size == order.size and every at, amount in amounts {
+    day.sites.get(order[at]) is some(site)
+      and min(site.estimate, 0) <= amount <= max(site.estimate, 0)
+      and (amount <= 0 or site.kiosk.cash - amount >= site.kiosk.reserve)
+      and 0 <= day.courier.starting_cash + amounts[..at + 1].sum() <= day.courier.limit
+  }
+}
+
+// True if these amounts deliver and collect no more than this.
+pub spec fn moves_at_most(amounts: [Int], delivered: Int, collected: Int) -> Bool {
+  opaque
+
+  amounts.sum(amount => max(-amount, 0)) <= delivered
+    and amounts.sum(amount => max(amount, 0)) <= collected
+}
+
 pub fn Plan.serving(day: Frozen<Day>, order: [Size]) -> Plan {
   claim identical(result.day, day)
 
+  // For this order of kiosks, no other amounts leave less need unmet, or less spare cash.
+  claim every amounts: [Int] {
+    if may_move(day, order, amounts) { moves_at_most(amounts, result.delivered, result.collected) }
+  }
+
   var plan = Plan.new(day)
-  for site in order { plan.serve(site) }
+  for at, site in order {
+    invariant identical(plan.day, day)
+    invariant every amounts: [Int] {
+      if may_move(day, order, amounts) {
+        moves_at_most(amounts[..at], plan.delivered, plan.collected)
+      }
+    }
+
+    spec delivered = plan.delivered
+    spec collected = plan.collected
+    plan.serve(site)
+    prove every amounts: [Int] {
+      if may_move(day, order, amounts) {
+        moves_at_most(amounts[..at + 1], plan.delivered, plan.collected)
+      }
+    } by {
+      holding_back_never_helps(day, order, amounts, at, delivered, collected)
+    }
+  }
+
   plan
+}
+
+// A courier who has delivered and collected at least as much as another, and moves all that can be
+// moved at the next kiosk, is still at least level on both.
+proof fn holding_back_never_helps(
+  day: Day,
+  order: [Size],
+  amounts: [Int],
+  at: Int,
+  delivered: Int,
+  collected: Int,
+) {
+  require may_move(day, order, amounts), 0 <= at < order.size, order[at] < day.sites.size
+  require moves_at_most(amounts[..at], delivered, collected)
+  require 0 <= day.courier.starting_cash + collected - delivered <= day.courier.limit
+  claim moves_at_most(
+    amounts[..at + 1],
+    min(delivered + day.sites[order[at]].shortage(), day.courier.starting_cash + collected),
+    min(
+      collected + day.sites[order[at]].spare(),
+      day.courier.limit - day.courier.starting_cash + delivered,
+    ),
+  )
+
+  prove amounts[..at + 1].sum()
+    == amounts[..at + 1].sum(amount => max(amount, 0))
+      - amounts[..at + 1].sum(amount => max(-amount, 0))
+  prove amounts[..at + 1].sum(amount => max(amount, 0))
+    == amounts[..at].sum(amount => max(amount, 0)) + max(amounts[at], 0)
+  prove amounts[..at + 1].sum(amount => max(-amount, 0))
+    == amounts[..at].sum(amount => max(-amount, 0)) + max(-amounts[at], 0)
 }
 
 // Every shilling that's delivered is one less of need, and every one that's collected is one less

@@ -59,15 +59,16 @@ fn best_score(plan: Plan) -> Score {
   best
 }
 
-fn scattered_day(count: Size, seed: u64) -> Frozen<Day> {
+// `most` is the largest surplus or shortage.
+fn scattered_day(count: Size, most: Int, seed: u64) -> Frozen<Day> {
   var rng = random.new(seed)
   sites = List.filled_by(count, _ => {
-    surplus = rng.between(-100, 100)
+    surplus = rng.between(-most, most)
     place = Place { latitude: rng.float() - 0.5, longitude: rng.float() - 0.5 }
     Site { kiosk: Kiosk { ..kiosk(0, surplus), place }, estimate: surplus }
   })
 
-  limit = rng.between(50, 250)
+  limit = rng.between(most / 2, most * 5 / 2)
   Frozen.of(Day { courier: courier(rng.between(0, limit), limit), sites })
 }
 
@@ -75,9 +76,47 @@ test "on 200 days with seven kiosks, no route beats the one that's found" {
   set_time_limit(120s)
   var missed = List<u64>()
   for seed in 0..200 {
-    idle = Plan.new(scattered_day(7, u64(seed)))
+    idle = Plan.new(scattered_day(7, 100, u64(seed)))
     if Score.of(improve(idle)) != best_score(idle) { missed.push(u64(seed)) }
   }
 
   expect missed == []
+}
+
+// Tries every next kiosk with every amount, and uses none of Plan. It returns the least unmet need,
+// spare cash left and distance to go. `left` has each kiosk's surplus or shortage.
+fn best_ending(today: Day, visited: [Int], left: [Int], here: Place, cash: Int) -> (Int, Int, Int) {
+  var best = (
+    left.sum(surplus => max(-surplus, 0)),
+    left.sum(surplus => max(surplus, 0)),
+    Int(here.metres_to(today.courier.depot)),
+  )
+
+  for at, site in today.sites {
+    if visited.has(at) { continue }
+
+    for amount in min(site.estimate, 0)..=max(site.estimate, 0) {
+      if amount == 0 or not 0 <= cash + amount <= today.courier.limit { continue }
+
+      var still_left = copy left
+      still_left[at] -= amount
+      (need, spare, metres) =
+        best_ending(today, visited + [at], still_left, site.kiosk.place, cash + amount)
+      ending = (need, spare, metres + here.metres_to(site.kiosk.place))
+      if ending < best { best = ending }
+    }
+  }
+
+  best
+}
+
+test "on 100 days with five kiosks, no route does better with any amounts" {
+  set_time_limit(120s)
+  for seed in 0..100 {
+    today = scattered_day(5, 4, u64(seed))
+    surpluses = today.sites.map(site => Int(site.estimate))
+    plan = improve(Plan.new(today))
+    expect (plan.unmet(), plan.uncollected(), plan.metres())
+      == best_ending(today, [], surpluses, today.courier.depot, today.courier.starting_cash)
+  }
 }
