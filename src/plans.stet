@@ -149,7 +149,9 @@ pub fn Plan.add_stop(edit self, site: Size, amount: Int) {
 // stop.
 pub fn Plan.serve(edit self, site: Size) {
   require site < @taken.size and @taken[site] == 0
+  proved require site < @taken.size and @taken[site] == 0
   claim identical(@day, old @day)
+  claim every other, amount in @taken { other == site or amount == (old @taken)[other] }
   claim @taken[site] == @day.sites[site].full_amount()
     or @returned == 0
     or @returned == @day.courier.limit
@@ -181,6 +183,7 @@ pub spec fn moves_at_most(amounts: [Int], delivered: Int, collected: Int) -> Boo
 }
 
 pub fn Plan.serving(day: Frozen<Day>, order: [Size]) -> Plan {
+  proved require order.all_distinct(site => site) and every site in order { site < day.sites.size }
   claim identical(result.day, day)
 
   // For this order of kiosks, no other amounts leave less need unmet, or less spare cash.
@@ -191,6 +194,7 @@ pub fn Plan.serving(day: Frozen<Day>, order: [Size]) -> Plan {
   var plan = Plan.new(day)
   for at, site in order {
     invariant identical(plan.day, day)
+    invariant every later in at..order.size { plan.taken[order[later]] == 0 }
     invariant every amounts: [Int] {
       if may_move(day, order, amounts) {
         moves_at_most(amounts[..at], plan.delivered, plan.collected)

@@ -38,6 +38,8 @@ pub type Network {
 }
 
 pub fn Network.new(day: Day) -> Network {
+  claim result.depot == day.sites.size
+
   depot = day.sites.size
   places = day.sites.map(site => site.kiosk.place) + [day.courier.depot]
   amounts = day.sites.map(site => site.full_amount()) + [0]

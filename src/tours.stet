@@ -18,7 +18,21 @@ pub type Move =
 // Which of two swapped stretches is also reversed.
 pub type Turned = neither | earlier | later
 
+// The order has the depot, and has no point twice or that doesn't exist.
+pub spec fn is_tour(order: [Size], depot: Size) -> Bool {
+  order.has(depot)
+    and order.all_distinct(point => point)
+    and every point in order { point <= depot }
+}
+
+pub proof fn rearranging_keeps_a_tour(order: [Size], earlier: [Size], depot: Size) {
+  require is_tour(earlier, depot), is_permutation(order, earlier)
+  claim is_tour(order, depot)
+}
+
 pub fn Move.apply(self, edit order: [Size]) {
+  claim is_permutation(order, old order)
+
   match self {
     :reverse(from, to) => order[from..to].reverse()
     :exchange(first, second) => order.swap(first, second)
@@ -39,6 +53,8 @@ pub type Tour {
 }
 
 pub fn Tour.new(network: Network, take order: List<Size>) -> Tour {
+  claim result.order == old order
+
   var heads = List.filled(order.size + 1, network.departure())
   for at, point in order { heads[at + 1] = network.join(heads[at], network.stop(point)) }
 
@@ -50,6 +66,9 @@ pub fn Tour.new(network: Network, take order: List<Size>) -> Tour {
 
 // The kiosks that are visited, in order.
 pub fn Tour.route(self, network: Network) -> [Size] {
+  proved require is_tour(@order, network.depot)
+  claim result.all_distinct(site => site) and every site in result { site < network.depot }
+
   @order[..@order.find(network.depot) else panic("a tour has the depot")]
 }
 
@@ -141,6 +160,8 @@ fn Tour.each_carry_earlier(self, network: Network, from: Size, offer: fn(Move, S
 
 // Makes the best move that starts at this position, if any improves the tour.
 fn Tour.improve_at(edit self, network: Network, from: Size) -> Bool {
+  claim is_permutation(@order, old @order)
+
   var best: Move? = none, best_score = @score
   @each_move(network, from, (move, score) => {
     if score.beats(best_score) { (best, best_score) = (move, score) }
@@ -158,8 +179,12 @@ fn Tour.improve_at(edit self, network: Network, from: Size) -> Bool {
 
 // Makes moves until none improves the tour.
 pub fn Tour.settle(edit self, network: Network) {
+  claim is_permutation(@order, old @order)
+
   var from = 0, unimproved = 0
   while unimproved < @order.size {
+    invariant is_permutation(@order, old @order)
+
     // A move among the kiosks that aren't visited changes nothing.
     if not @heads[from].ends_run and @improve_at(network, from) {
       unimproved = 0
