@@ -145,12 +145,22 @@ pub fn Plan.add_stop(edit self, site: Size, amount: Int) {
   @stops.push(Stop { site, amount, cash: @returned })
 }
 
+// Each stop serves its kiosk in full, unless it empties the courier's bag or fills it to the limit.
+pub spec fn Plan.moves_all_it_can(self) -> Bool {
+  every stop in @stops {
+    stop.cash == 0
+      or stop.cash == @day.courier.limit
+      or stop.amount == @day.sites[stop.site].full_amount()
+  }
+}
+
 // Goes to a kiosk next, and collects or delivers as much as possible. If that's nothing, there's no
 // stop.
 pub fn Plan.serve(edit self, site: Size) {
   require site < @taken.size and @taken[site] == 0
   proved require site < @taken.size and @taken[site] == 0
   claim identical(@day, old @day)
+  claim if (old self).moves_all_it_can() { @moves_all_it_can() }
   claim every other, amount in @taken { other == site or amount == (old @taken)[other] }
   claim @taken[site] == @day.sites[site].full_amount()
     or @returned == 0
@@ -185,6 +195,7 @@ pub spec fn moves_at_most(amounts: [Int], delivered: Int, collected: Int) -> Boo
 pub fn Plan.serving(day: Frozen<Day>, order: [Size]) -> Plan {
   proved require order.all_distinct(site => site) and every site in order { site < day.sites.size }
   claim identical(result.day, day)
+  claim result.moves_all_it_can()
 
   // For this order of kiosks, no other amounts leave less need unmet, or less spare cash.
   claim every amounts: [Int] {
@@ -193,7 +204,7 @@ pub fn Plan.serving(day: Frozen<Day>, order: [Size]) -> Plan {
 
   var plan = Plan.new(day)
   for at, site in order {
-    invariant identical(plan.day, day)
+    invariant identical(plan.day, day) and plan.moves_all_it_can()
     invariant every later in at..order.size { plan.taken[order[later]] == 0 }
     invariant every amounts: [Int] {
       if may_move(day, order, amounts) {

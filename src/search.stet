@@ -16,6 +16,7 @@ pub fn improve(old_plan: Plan) -> Plan {
 
   // Judged by the stops alone, it's better, or else it's the old plan.
   claim is_better(old_plan.day, result.stops, old_plan.stops) or identical(result, old_plan)
+  claim result.moves_all_it_can() or identical(result, old_plan)
 
   new_plan = Plan.serving(old_plan.day, best_route(old_plan))
   proof moved_cash_is_not_left(old_plan)
