@@ -24,6 +24,31 @@ Options is cli.Cli {
   kiosks as "KIOSKS", depot as "--depot LAT,LON", limit as "--limit KSH", start as "--start KSH"
 }
 
+// The plans are made with the limit, the starting cash and the depot on the command line, and for
+// the kiosks that were read.
+claim before legacy.old_plan(planned, courier) {
+  any cli.read<Options>(_, _, _, _, _) returned options {
+    courier.limit == options.limit
+      and courier.starting_cash == options.start
+      and identical(courier.depot, options.depot)
+  } and any kiosks.parse returned parsed { identical(planned, parsed) }
+}
+
+// The report is of the old planner's plan and the search's, each under its own title.
+claim before search.improve(start) {
+  any legacy.old_plan returned plan { identical(start, plan) }
+}
+
+claim before report.of_plans(old_plan, new_plan) {
+  any search.improve(start) returned found {
+    identical(old_plan, start) and identical(new_plan, found)
+  }
+}
+
+claim before io.write_stdout(output) {
+  any report.of_plans returned text { output == text.bytes }
+}
+
 data Failure { exit_code: u8, message: Text }
 
 fn read_kiosks(file: cli.File) -> List<Kiosk> {
