@@ -52,12 +52,13 @@ data Row {
 Row is csv.Csv
 
 pub fn parse(text: Str) -> List<Kiosk> {
-  var reader = csv.named_reader(text, ',')
+  rows = with_blank_rows_emptied(text)
+  var reader = csv.named_reader(rows, ',')
   reader.rename_columns(name => name.trim().lower_ascii())
 
   var kiosks = List<Kiosk>(), names = Set<Text>()
   while reader.next() {
-    // This is how a spreadsheet saves a blank row.
+    // Some programs put quotes around each cell of a blank row.
     if reader.row.all(cell => cell.is_blank()) { continue }
 
     line = reader.line
@@ -75,6 +76,13 @@ pub fn parse(text: Str) -> List<Kiosk> {
 
   if kiosks.is_empty() { fail NoKiosks {} }
   kiosks
+}
+
+// A spreadsheet saves a blank row as commas. The reader skips an empty line, but it would take
+// commas at the top for the headings, and would refuse a row with too few.
+fn with_blank_rows_emptied(text: Str) -> Text {
+  lines = text.trim_prefix("\u{feff}").lines()
+  lines.map(line => if line.split(',').all(cell => cell.is_blank()) { "" } else { line }).join("\n")
 }
 
 fn Row.kiosk(self) -> Kiosk {

@@ -24,6 +24,17 @@ test "a spreadsheet's headings, extra columns and blank rows are accepted" {
   expect kiosks.map(kiosk => (kiosk.cash, kiosk.reserve, kiosk.history.size)) == [(9, 2, 0)]
 }
 
+test "a blank row is ignored wherever it is, and still counts as a line" {
+  blank = each("", "  ", ",,", ",,,,,,", " ,\t,,,,,,,,")
+  text = "{each("", "\u{feff}")}{blank}\r\n{header}{blank}\nA,0,0,1,1,,\n{blank}"
+  expect parse(text).map(kiosk => kiosk.name) == ["A"]
+  expect parse("{text}\na,0,0,1,1,,") fails InvalidRow { line: 6, problem: :repeated_name }
+}
+
+test "a blank row may have quotes" {
+  expect parse(header + `"","","","","",""," "` + "\nA,0,0,1,1,,").size == 1
+}
+
 test "a mistake is refused with its line" {
   expect parse("{header} ,0,0,1,1,,") fails InvalidRow { line: 2, problem: :blank_name }
   expect parse("{header}Ruai,0,0,1,1,,\nRUAI ,1,1,1,1,,") fails InvalidRow {
