@@ -36,6 +36,7 @@ SPEC.md is a short brief, so these were decided here. The owner may want them ot
 - If no better plan is found, the new plan is the old one.
 - The same input always gives the same plans.
 - Names that differ only in case or in the spaces around them are the same name.
-- Headings may be in any case. Other columns and blank rows are ignored.
+- Headings may be in any case. Other columns and blank rows are ignored, but no two columns may have
+  the same heading, and every other row needs a cell for each.
 - A file with no kiosks is refused, and so is a kiosk whose deposits and withdrawals cover different
   numbers of days.

@@ -42,11 +42,35 @@ test "a mistake is refused with its line" {
     problem: :repeated_name,
   }
 
-  expect parse("{header}A,0,0,1,1,1;2,3") fails InvalidRow { line: 2, problem: :uneven_history }
+  uneven = each("1;2,3", "1,2;3", ",3", "3,")
+  expect parse("{header}A,0,0,1,1,{uneven}") fails InvalidRow { line: 2, problem: :uneven_history }
 
   bad = each("-1", "1.5", "12 000", "1;", "1000000000001")
   expect parse("{header}A,0,0,1,1,{bad},3") fails InvalidRow { line: 2, problem: :bad_deposits }
   expect parse("{header}A,0,0,1,1,3,{bad}") fails InvalidRow { line: 2, problem: :bad_withdrawals }
+}
+
+test "names aren't told apart by case or spaces outside ASCII either" {
+  expect parse("{header}\u{a0},0,0,1,1,,") fails InvalidRow { line: 2, problem: :blank_name }
+
+  again = each("MŨTHAIGA", "Mũthaiga\u{a0}", "Mu\u{303}thaiga")
+  expect parse("{header}Mũthaiga,0,0,1,1,,\n{again},1,1,1,1,,") fails InvalidRow {
+    line: 3,
+    problem: :repeated_name,
+  }
+}
+
+test "a history of spaces is no history" {
+  expect parse("{header}A,0,0,1,1, , ")[0].history.is_empty()
+}
+
+test "a row or a heading that could be misread is refused" {
+  // A thousands separator would move the rest of the row along by a column.
+  expect parse("{header}A,0,0,50,000,1,,") fails csv.ParseError { line: 2, kind: :wrong_cell_count }
+  expect parse("Cash,{header}7,A,0,0,1,1,,") fails csv.ParseError {
+    line: 1,
+    kind: :duplicate_column,
+  }
 }
 
 test "a number that's out of range is refused with its column" {

@@ -88,3 +88,23 @@ test "nothing is printed if the old planner's answer is unusable" with scenarios
       == CommandResult { exit_code: 1, stderr: "cashrun: the old planner gave no usable answer\n" }
   })
 }
+
+test "nothing is printed if one of the old planner's stops breaks a rule" with scenarios {
+  // Market has 70,000 above its reserve, whatever the estimate says.
+  visits: List<legacy.Visit> = [legacy.Visit { kiosk: 0, amount: 70_001 }]
+  legacy.OldPlanner.plan.answer_next(:ok(legacy.Answer { estimates: [90_000, 0, 0, 0], visits }))
+  with_tool(() => {
+    expect run_command("kiosks.csv --depot 0,36 --limit 100000") == CommandResult {
+      exit_code: 1,
+      stderr: "cashrun: the old planner's stop 1 is wrong: it collects more than the kiosk can spare\n",
+    }
+  })
+}
+
+test "the courier starts with nothing unless --start is given" with scenarios {
+  with_tool(() => {
+    command = "kiosks.csv --depot 0,36 --limit 100000"
+    result = run_command(command)
+    expect result.exit_code == 0 and result == run_command("{command} --start 0")
+  })
+}

@@ -68,6 +68,30 @@ test "each move's score is what driving the new route gives" (
   })
 }
 
+test "a stretch of up to three stops may be carried anywhere, either way round" {
+  network = Network.new(day(0, 100, List.filled_by(8, at => (at, 1))))
+  tour = Tour.new(network, List.filled_by(9, point => Size(point)))
+  var offered = List<List<Size>>()
+  for from in 0..9 {
+    tour.each_move(network, from, (move, _) => offered.push(applied(move, tour.order)))
+  }
+
+  for length in 1..=3 {
+    for from in 0..=9 - length {
+      carried = tour.order[from..from + length]
+      rest = tour.order[..from] + tour.order[from + length..]
+      for to in 0..=rest.size {
+        for order in [
+          rest[..to] + carried + rest[to..],
+          rest[..to] + carried.reversed() + rest[to..],
+        ] {
+          expect order == tour.order or offered.has(order)
+        }
+      }
+    }
+  }
+}
+
 test "no reversal, exchange or moved stop improves a settled tour" (
   kiosks: Kiosks,
   cash: u8,

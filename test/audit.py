@@ -163,6 +163,10 @@ def main():
         old_rank, _ = audit({"K0": Kiosk(place, 1, 0, [], [])}, 0, 1)
         assert old_rank == (0, 0, metres)
 
+    # With this many kiosks, the route that's found depends on how the search is shaken.
+    kiosks = generate(random.Random(2), 80, 150_000)
+    assert run(kiosks, 50_000, 250_000) == run(kiosks, 50_000, 250_000), "two runs differ"
+
     old_rank, new_rank = audit(generate(rng, 1500, 150_000), 50_000, 250_000)
     assert new_rank < old_rank, "a large route wasn't improved"
 

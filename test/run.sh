@@ -5,8 +5,18 @@ example="$(dirname "$0")/../examples/nairobi.csv"
 
 "$PROGRAM" "$example" --depot -1.2864,36.8172 --limit 250000 --start 50000 > out
 grep -q 'Gikomba' out
+grep -Eq '^Old plan +12 +91.2 +0 +1,000 +500 +250,000$' out
+grep -Eq '^New plan +12 +65.2 +0 +1,000 +20,000 +250,000$' out
 
 code=0
 "$PROGRAM" missing.csv --depot 0,36 --limit 5 2> err || code=$?
 test "$code" = 2
 grep -q 'no such file or folder' err
+
+# Only some systems have a device that's always full.
+if [ -c /dev/full ]; then
+  code=0
+  "$PROGRAM" "$example" --depot 0,36 --limit 5 > /dev/full 2> err || code=$?
+  test "$code" = 3
+  grep -q 'the output is incomplete' err
+fi
