@@ -204,7 +204,6 @@ pub fn Plan.serving(day: Frozen<Day>, order: [Size]) -> Plan {
 
   var plan = Plan.new(day)
   for at, site in order {
-    invariant identical(plan.day, day) and plan.moves_all_it_can()
     invariant every later in at..order.size { plan.taken[order[later]] == 0 }
     invariant every amounts: [Int] {
       if may_move(day, order, amounts) {
@@ -248,14 +247,6 @@ proof fn holding_back_never_helps(
       day.courier.limit - day.courier.starting_cash + delivered,
     ),
   )
-
-  prove amounts[..at + 1].sum()
-    == amounts[..at + 1].sum(amount => max(amount, 0))
-      - amounts[..at + 1].sum(amount => max(-amount, 0))
-  prove amounts[..at + 1].sum(amount => max(amount, 0))
-    == amounts[..at].sum(amount => max(amount, 0)) + max(amounts[at], 0)
-  prove amounts[..at + 1].sum(amount => max(-amount, 0))
-    == amounts[..at].sum(amount => max(-amount, 0)) + max(-amounts[at], 0)
 }
 
 // Every shilling that's delivered is one less of need, and every one that's collected is one less

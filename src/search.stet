@@ -2,7 +2,7 @@
 import random
 import ./plans { Plan, is_better, moved_cash_is_not_left }
 import ./stretches { Network, Score }
-import ./tours { Move, Tour, is_tour, rearranging_keeps_a_tour }
+import ./tours { Move, Tour, is_tour }
 
 pub fn improve(old_plan: Plan) -> Plan {
   claim identical(result.day, old_plan.day)
@@ -46,7 +46,6 @@ fn best_route(old_plan: Plan) -> List<Size> {
     if tour.score.beats(best.score) { best = tour }
   }
 
-  proof rearranging_keeps_a_tour(best.order, start, network.depot)
   copy best.route(network)
 }
 
@@ -58,7 +57,6 @@ fn starting_order(old_plan: Plan, network: Network) -> List<Size> {
   var order = old_plan.stops.map(stop => stop.site)
   order.push(network.depot)
   for at, site in old_plan.day.sites {
-    invariant is_tour(order, network.depot)
     invariant every point in order {
       point < at or point == network.depot or old_plan.taken[point] != 0
     }
@@ -77,8 +75,6 @@ fn shake(edit order: [Size], edit rng: random.Rng) {
   claim is_permutation(order, old order)
 
   for _ in 0..2 {
-    invariant is_permutation(order, old order)
-
     cuts = List.filled_by(3, _ => rng.between(0, order.size)).sorted()
     Move.swap(cuts[0], cuts[1], cuts[2], :neither).apply(edit order)
   }

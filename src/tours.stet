@@ -25,11 +25,6 @@ pub spec fn is_tour(order: [Size], depot: Size) -> Bool {
     and every point in order { point <= depot }
 }
 
-pub proof fn rearranging_keeps_a_tour(order: [Size], earlier: [Size], depot: Size) {
-  require is_tour(earlier, depot), is_permutation(order, earlier)
-  claim is_tour(order, depot)
-}
-
 pub fn Move.apply(self, edit order: [Size]) {
   claim is_permutation(order, old order)
 
@@ -183,8 +178,6 @@ pub fn Tour.settle(edit self, network: Network) {
 
   var from = 0, unimproved = 0
   while unimproved < @order.size {
-    invariant is_permutation(@order, old @order)
-
     // A move among the kiosks that aren't visited changes nothing.
     if not @heads[from].ends_run and @improve_at(network, from) {
       unimproved = 0
