@@ -34,7 +34,7 @@ claim before legacy.old_plan(planned, courier) {
   } and any kiosks.parse returned parsed { identical(planned, parsed) }
 }
 
-// The report is of the old planner's plan and the search's, each under its own title.
+// The report is given the old planner's plan and the search's, in that order.
 claim before search.improve(start) {
   any legacy.old_plan returned plan { identical(start, plan) }
 }
