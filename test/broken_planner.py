@@ -14,6 +14,21 @@ EXAMPLE = Path(__file__).resolve().parent.parent / "examples" / "nairobi.csv"
 # What plan_route does in place of planning, and what the user has to be told.
 FAULTS = [
     ("raise ValueError('no route today')", "no route today"),
+    ("raise MemoryError", "MemoryError"),
+    ("return plan_route()", "RecursionError"),
+    ("return None", "TypeError"),
+    # Its process ends.
+    ("sys.exit(0)", "no usable answer"),
+    ("os._exit(0)", "no usable answer"),
+    ("os.abort()", "no usable answer"),
+    # Its answer doesn't fit the port's types.
+    ("return [(0, 0.5)]", "no usable answer"),
+    ("return [(0, 2**63)]", "no usable answer"),
+    ("return [(-1, 5)]", "no usable answer"),
+    ("globals()['estimate'] = lambda _: 10**13; return []", "no usable answer"),
+    # Its answer breaks a rule.
+    ("return [(12, 5)]", "there's no such kiosk"),
+    ("return [(3, -5)]", "below zero"),
 ]
 
 
