@@ -1,4 +1,7 @@
 // Calls the old Python planner, legacy/old_planner.py. legacy.py answers the port.
+import glue
+import system
+import tasks
 import ./days { Courier, Day, Estimate, Site }
 import ./kiosks { Kiosk }
 import ./plans { Plan, Refusal }
@@ -10,14 +13,20 @@ pub data Answer { estimates: List<Estimate>, visits: List<Visit> }
 
 pub port OldPlanner {
   // It only computes, and its time grows with the number of kiosks, so there's no deadline.
-  plan(kiosks: [Kiosk], courier: Courier) readonly within forever -> Answer
+  plan(kiosks: [Kiosk], courier: Courier) readonly within forever
+    -> ok(Answer) | failed(glue.LibraryError)
 }
 
-pub type BadAnswer = no_answer | wrong_estimate_count | bad_stop(number: Int, refusal: Refusal)
+pub type BadAnswer =
+  | raised(glue.LibraryError)
+  | no_answer
+  | wrong_estimate_count
+  | bad_stop(number: Int, refusal: Refusal)
 
 BadAnswer is Shown {
   fn text(self) -> LogLine {
     match self {
+      :raised(error) => "the old planner failed: {system.unquoted_line(error.message)}"
       :no_answer => "the old planner gave no usable answer"
       :wrong_estimate_count => "the old planner didn't give one estimate for each kiosk"
       :bad_stop(number, refusal) => "the old planner's stop {number} is wrong: {refusal.message}"
@@ -46,7 +55,8 @@ pub fn old_plan(kiosks: [Kiosk], courier: Courier) -> Plan {
   }
 
   // The Python is asked once, about these kiosks and this courier.
-  claim OldPlanner.plan.calls.size == 1
+  claim OldPlanner.plan.calls.size <= 1
+  claim if succeeds { OldPlanner.plan.calls.size == 1 }
   claim before OldPlanner.plan(asked_kiosks, asked_courier) {
     identical(asked_kiosks, kiosks) and identical(asked_courier, courier)
   }
@@ -55,7 +65,13 @@ pub fn old_plan(kiosks: [Kiosk], courier: Courier) -> Plan {
     any OldPlanner.plan returned reply { reply is :ok(given) and follows(result, given) }
   }
 
-  :ok(answer) = OldPlanner.plan(kiosks, courier) else fail BadAnswer.no_answer
+  // The call panics if Python's process ends, or if its answer has the wrong types.
+  outcome = tasks.isolated(() => OldPlanner.plan(kiosks, courier)) catch tasks.StopReport(_) {
+    fail BadAnswer.no_answer
+  }
+
+  if outcome is :failed(error) { fail BadAnswer.raised(error) }
+  :ok(answer) = outcome else fail BadAnswer.no_answer
   if answer.estimates.size != kiosks.size { fail BadAnswer.wrong_estimate_count }
 
   sites =
