@@ -60,6 +60,13 @@ test "names aren't told apart by case or spaces outside ASCII either" {
   }
 }
 
+test "a name that's pasted with an invisible mark isn't another kiosk" {
+  expect parse("{header}South B,0,0,9,5,,\nSouth B\u{200e},0,0,9,5,,") fails InvalidRow {
+    line: 3,
+    problem: :repeated_name,
+  }
+}
+
 test "a history of spaces is no history" {
   expect parse("{header}A,0,0,1,1, , ")[0].history.is_empty()
 }
