@@ -1,3 +1,5 @@
+import random
+
 const header = "name,latitude,longitude,cash,reserve,deposits,withdrawals\n"
 
 fn refusal(text: Str) -> Text {
@@ -64,6 +66,57 @@ test "a name that's pasted with an invisible mark isn't another kiosk" {
   expect parse("{header}South B,0,0,9,5,,\nSouth B\u{200e},0,0,9,5,,") fails InvalidRow {
     line: 3,
     problem: :repeated_name,
+  }
+}
+
+const invisible: List<Text> = [
+  "",
+  "\u{ad}",
+  "\u{61c}",
+  "\u{200b}",
+  "\u{200d}",
+  "\u{200e}",
+  "\u{202c}",
+  "\u{2060}",
+  "\u{fe0f}",
+  "\u{feff}",
+]
+
+const spaces: List<Text> = [" ", "  ", "\t", "\n", "\u{a0}", "\u{202f}", " \u{200e} "]
+
+// A quoted cell that reads as `name`, with invisible marks throughout, and any kind of spaces.
+fn disguised(name: Str, edit rng: random.Rng) -> Text {
+  var cell = ""
+  for char in name.chars {
+    cell.add(invisible[rng.below(invisible.size)])
+    cell.add(if char == ' ' { spaces[rng.below(spaces.size)] } else { "{char}" })
+  }
+
+  "\"{cell}{invisible[rng.below(invisible.size)]}\""
+}
+
+test "two rows are one kiosk just when a person would read the same name" (seed: u64) {
+  var rng = random.new(seed)
+  names = ["South B", "SouthB", "South-B", "South C", "B South", "Mũthaiga", "Muthaiga"]
+  for first in names {
+    for second in names {
+      text = "{header}{disguised(first, edit rng)},0,0,1,1,,\n"
+        + "{disguised(" {second} ", edit rng)},0,0,1,1,,"
+
+      if first == second {
+        expect parse(text) fails InvalidRow { problem: :repeated_name, .. }
+      } else {
+        expect parse(text).size == 2
+      }
+    }
+  }
+}
+
+test "a name that shows nothing is blank" (seed: u64) {
+  var rng = random.new(seed)
+  expect parse("{header}{disguised(each("", " "), edit rng)},0,0,1,1,,") fails InvalidRow {
+    line: 2,
+    problem: :blank_name,
   }
 }
 
