@@ -35,7 +35,8 @@ SPEC.md is a short brief, so these were decided here. The owner may want them ot
   kilometre, with a half rounded up.
 - If no better plan is found, the new plan is the old one.
 - The same input always gives the same plans.
-- Names that differ only in case or in the spaces around them are the same name.
+- Names are the same if they differ only in case, in invisible marks, in the spaces around them, or in
+  the kind or number of spaces between two words. A name that shows nothing is blank.
 - Headings may be in any case. Other columns and blank rows are ignored, but no two columns may have
   the same heading, and every other row needs a cell for each.
 - A file with no kiosks is refused, and so is a kiosk whose deposits and withdrawals cover different

@@ -67,9 +67,7 @@ pub fn parse(text: Str) -> List<Kiosk> {
     }
 
     // One kiosk on two rows could have its spare cash collected twice.
-    if not names.add(unicode.name_key(kiosk.name)) {
-      fail InvalidRow { line, problem: :repeated_name }
-    }
+    if not names.add(name_as_read(kiosk.name)) { fail InvalidRow { line, problem: :repeated_name } }
 
     kiosks.push(kiosk)
   }
@@ -85,9 +83,20 @@ fn with_blank_rows_emptied(text: Str) -> Text {
   lines.map(line => if line.split(',').all(cell => cell.is_blank()) { "" } else { line }).join("\n")
 }
 
+// A name without what a reader wouldn't notice: its case, invisible marks, and the kind or number
+// of its spaces.
+fn name_as_read(name: Str) -> Text {
+  var visible = ""
+  for char in name.chars {
+    if not unicode.is_default_ignorable(char) { visible.push_char(char) }
+  }
+
+  unicode.name_key(unicode.words(visible).join(" "))
+}
+
 fn Row.kiosk(self) -> Kiosk {
   name = unicode.trim(@name)
-  if name.is_empty() { fail Problem.blank_name }
+  if name_as_read(name).is_empty() { fail Problem.blank_name }
 
   deposits = parse_days(@deposits) else fail Problem.bad_deposits
   withdrawals = parse_days(@withdrawals) else fail Problem.bad_withdrawals
