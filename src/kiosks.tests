@@ -37,6 +37,17 @@ test "a blank row may have quotes" {
   expect parse(header + `"","","","","",""," "` + "\nA,0,0,1,1,,").size == 1
 }
 
+test "ditto marks can't hide a kiosk" {
+  text = """
+    name,latitude,longitude,cash,reserve,deposits,withdrawals,owner
+    Gikomba,-1.28,36.84,90000,20000,,,Ann
+    Kibera,-1.31,36.79,0,30000,,,"
+    Kayole,-1.28,36.92,0,30000,,,"
+    """
+
+  expect refusal(text) == "line 3: a quote on this row takes in a later kiosk's row"
+}
+
 test "a mistake is refused with its line" {
   expect parse("{header} ,0,0,1,1,,") fails InvalidRow { line: 2, problem: :blank_name }
   expect parse("{header}Ruai,0,0,1,1,,\nRUAI ,1,1,1,1,,") fails InvalidRow {
