@@ -48,6 +48,51 @@ test "ditto marks can't hide a kiosk" {
   expect refusal(text) == "line 3: a quote on this row takes in a later kiosk's row"
 }
 
+// Headings and three kiosks, with the columns in any order.
+fn shuffled_table(note: Str, seed: u64) -> List<List<Text>> {
+  var columns: List<List<Text>> = [
+    ["name", "Gikomba", "Kibera", "Kayole"],
+    ["latitude", "-1.28", "-1.31", "0"],
+    ["longitude", "36.84", "36.79", "37"],
+    ["cash", "900", "0", "0"],
+    ["reserve", "200", "300", "300"],
+    ["deposits", "", "5", "1;2"],
+    ["withdrawals", "", "6", "3;4"],
+    ["note", note, note, note],
+  ]
+
+  var rng = random.new(seed)
+  rng.shuffle(edit columns)
+  List.filled_by(4, row => columns.map(column => column[row]))
+}
+
+fn as_csv(rows: [List<Text>]) -> Text { rows.map(row => row.join(",")).join("\n") }
+
+test "wherever two stray quotes are, every kiosk is read or the file is refused" (seed: u64) {
+  rows = shuffled_table(each("", "Ann"), seed)
+  for opened in 0..32 {
+    for closed in opened..32 {
+      var damaged = copy rows
+      damaged[opened / 8][opened % 8].insert(0, "\"")
+      damaged[closed / 8][closed % 8].add("\"")
+      kiosks = parse(as_csv(damaged)) catch _ { continue }
+      expect kiosks.map(kiosk => kiosk.name) == ["Gikomba", "Kibera", "Kayole"]
+    }
+  }
+}
+
+test "a note may have several lines, with commas and numbers" (seed: u64) {
+  note = each(
+    "Stall 4, Moi Avenue,\nNairobi",
+    "Open Mon, Tue, Wed, Thu, Fri, Sat\nAsk for Ann, Joe, Mary, or Otieno",
+    "Stalls\n1, 2, 3, 4",
+    "1, 2, 3, 4, 5, 6, 7, 8",
+  )
+
+  expect parse(as_csv(shuffled_table("\"{note}\"", seed)))
+    == parse(as_csv(shuffled_table("", seed)))
+}
+
 test "a mistake is refused with its line" {
   expect parse("{header} ,0,0,1,1,,") fails InvalidRow { line: 2, problem: :blank_name }
   expect parse("{header}Ruai,0,0,1,1,,\nRUAI ,1,1,1,1,,") fails InvalidRow {
