@@ -39,5 +39,7 @@ SPEC.md is a short brief, so these were decided here. The owner may want them ot
   the kind or number of spaces between two words. A name that shows nothing is blank.
 - Headings may be in any case. Other columns and blank rows are ignored, but no two columns may have
   the same heading, and every other row needs a cell for each.
+- A quoted cell may have several lines. But if it also has a row's worth of commas, with four or more
+  plain numbers between them, the file is refused, since stray quotes have probably hidden a kiosk.
 - A file with no kiosks is refused, and so is a kiosk whose deposits and withdrawals cover different
   numbers of days.

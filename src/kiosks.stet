@@ -27,6 +27,7 @@ pub table Problem | message: LogLine {
   bad_deposits    | "deposits must be whole shillings for each day, as in 12000;9500"
   bad_withdrawals | "withdrawals must be whole shillings for each day, as in 12000;9500"
   uneven_history  | "deposits and withdrawals must cover the same number of days"
+  hidden_row      | "a quote on this row takes in a later kiosk's row"
 }
 
 InvalidRow is Shown {
@@ -53,6 +54,7 @@ Row is csv.Csv
 
 pub fn parse(text: Str) -> List<Kiosk> {
   rows = with_blank_rows_emptied(text)
+  refuse_hidden_rows(rows)
   var reader = csv.named_reader(rows, ',')
   reader.rename_columns(name => name.trim().lower_ascii())
 
@@ -81,6 +83,24 @@ pub fn parse(text: Str) -> List<Kiosk> {
 fn with_blank_rows_emptied(text: Str) -> Text {
   lines = text.trim_prefix("\u{feff}").lines()
   lines.map(line => if line.split(',').all(cell => cell.is_blank()) { "" } else { line }).join("\n")
+}
+
+// Two stray quotes in a column, such as ditto marks, are valid CSV. They join their rows into one,
+// and a kiosk is lost. The cell that they make has a line break, a comma between every two columns,
+// and numbers for a latitude, a longitude, cash and a reserve, which a real note is unlikely to
+// have.
+fn refuse_hidden_rows(text: Str) {
+  var reader = csv.reader(text, ',')
+  while reader.next() {
+    for cell in reader.row {
+      if not cell.has('\n') or cell.count(",") < reader.row.size - 1 { continue }
+
+      parts = cell.lines().flat_map(line => line.split(',').list())
+      if parts.count(part => part.trim().to_float() is not none) >= 4 {
+        fail InvalidRow { line: reader.line, problem: :hidden_row }
+      }
+    }
+  }
 }
 
 // A name without what a reader wouldn't notice: its case, invisible marks, and the kind or number
