@@ -35,6 +35,7 @@ test "a blank row is ignored wherever it is, and still counts as a line" {
 
 test "a blank row may have quotes" {
   expect parse(header + `"","","","","",""," "` + "\nA,0,0,1,1,,").size == 1
+  expect parse(`"","","","","","",""` + "\n{header}A,0,0,1,1,,").size == 1
 }
 
 test "ditto marks can't hide a kiosk" {
