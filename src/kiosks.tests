@@ -38,6 +38,32 @@ test "a blank row may have quotes" {
   expect parse(`"","","","","","",""` + "\n{header}A,0,0,1,1,,").size == 1
 }
 
+const blank_cells: List<Text> = ["", " ", "\t", "\u{a0}", `""`, `" "`, "\"\n\"", "\" \r\n\r\n\""]
+
+test "blank rows of any width and spelling change nothing but the line numbers" (
+  blanks: List<(u8, List<u8>)>,
+  has_crlf: Bool,
+) {
+  ending = if has_crlf { "\r\n" } else { "\n" }
+  rows = [header.trim(), "A,0,0,9,5,,", "B,1,1,0,5,2,3"]
+
+  // Each blank row goes before one of the rows, or at the end.
+  var text = ""
+  for at in 0..=rows.size {
+    for (position, cells) in blanks {
+      if position % 4 != at { continue }
+
+      text.add(cells.map(cell => blank_cells[cell % blank_cells.size]).join(",") + ending)
+    }
+
+    if rows.get(at) is some(row) { text.add("{row}{ending}") }
+  }
+
+  expect parse(text) == parse(rows.join("\n"))
+  expect refusal("{text}a,0,0,1,1,,")
+    == "line {text.count("\n") + 1}: an earlier kiosk has the same name"
+}
+
 test "ditto marks can't hide a kiosk" {
   text = """
     name,latitude,longitude,cash,reserve,deposits,withdrawals,owner
