@@ -60,9 +60,6 @@ pub fn parse(text: Str) -> List<Kiosk> {
 
   var kiosks = List<Kiosk>(), names = Set<Text>()
   while reader.next() {
-    // Some programs put quotes around each cell of a blank row.
-    if reader.row.all(cell => cell.is_blank()) { continue }
-
     line = reader.line
     kiosk = reader.decode<Row>().kiosk() catch Problem(problem) {
       fail InvalidRow { line, problem }
@@ -78,11 +75,19 @@ pub fn parse(text: Str) -> List<Kiosk> {
   kiosks
 }
 
-// A spreadsheet saves a blank row as commas. The reader skips an empty line, but it would take
-// commas at the top for the headings, and would refuse a row with too few.
+// A spreadsheet saves a blank row as commas, perhaps with quotes. The named reader skips an empty
+// line, but it would take such a row at the top for the headings, and would refuse one that's
+// short.
 fn with_blank_rows_emptied(text: Str) -> Text {
-  lines = text.trim_prefix("\u{feff}").lines()
-  lines.map(line => if line.split(',').all(cell => cell.is_blank()) { "" } else { line }).join("\n")
+  var lines = text.lines(), reader = csv.reader(text, ',')
+  while reader.next() {
+    if not reader.row.all(cell => cell.is_blank()) { continue }
+
+    line_breaks = reader.row.sum(cell => cell.count("\n"))
+    for line in reader.line..=reader.line + line_breaks { lines[line - 1] = "" }
+  }
+
+  lines.join("\n")
 }
 
 // Two stray quotes in a column, such as ditto marks, are valid CSV. They join their rows into one,
