@@ -5,12 +5,18 @@ SPEC.md is a short brief, so these were decided here. The owner may want them ot
 
 - **What makes one plan better?** Less unmet need comes first, then less spare cash left in kiosks,
   then a shorter distance. There's no price on a kilometre and no limit on the length of a day, so
-  the new route can be longer than the old one, even for the sake of a few shillings.
+  the new route can be longer than the old one, even for the sake of a few shillings. Both planners
+  will drive from Nairobi to Mombasa and back, about 880 km, to collect one shilling.
 - **Who goes without when there isn't enough cash?** Unmet need is one total, and no kiosk has
   priority. A distant kiosk may get nothing while nearer ones get all they need.
 - **May a kiosk be served in part, or twice?** In part, yes. Twice, no, and the courier doesn't go
   back to the depot midway. So a shortage above the insured limit is never met in full.
 - **How far apart are two kiosks?** There's no road map, so it's the straight line over the Earth.
+- **Should a suspicious place be refused?** It isn't. A latitude that has lost its minus sign puts a
+  Nairobi kiosk 280 km away, and the courier is sent there. Two names at one place are two kiosks, as
+  they may be in a market. A greatest distance from the depot would catch the first.
+- **Should a repeated heading be allowed on a column that isn't used?** It's refused, so a sheet with
+  two "Phone" columns needs one renamed. The alternative is to ignore both.
 
 ## Rules that must always hold
 1. The courier's cash never falls below zero or exceeds the insured limit.
@@ -38,7 +44,7 @@ SPEC.md is a short brief, so these were decided here. The owner may want them ot
 - Names are the same if they differ only in case, in invisible marks, in the spaces around them, or in
   the kind or number of spaces between two words. A name that shows nothing is blank.
 - Headings may be in any case. Other columns and blank rows are ignored, but no two columns may have
-  the same heading, and every other row needs a cell for each.
+  the same heading, unless it's blank, and every other row needs a cell for each.
 - A quoted cell may have several lines. But if it also has a row's worth of commas, with four or more
   plain numbers between them, the file is refused, since stray quotes have probably hidden a kiosk.
 - A file with no kiosks is refused, and so is a kiosk whose deposits and withdrawals cover different
