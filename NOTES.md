@@ -3,18 +3,9 @@
 ## Open questions
 SPEC.md is a short brief, so these were decided here. The owner may want them otherwise.
 
-- **What makes one plan better?** Less unmet need comes first, then less spare cash left in kiosks,
-  then a shorter distance. There's no price on a kilometre and no limit on the length of a day, so
-  the new route can be longer than the old one, even for the sake of a few shillings. Both planners
-  will drive from Nairobi to Mombasa and back, about 880 km, to collect one shilling.
-- **Who goes without when there isn't enough cash?** Unmet need is one total, and no kiosk has
-  priority. A distant kiosk may get nothing while nearer ones get all they need.
-- **May a kiosk be served in part, or twice?** In part, yes. Twice, no, and the courier doesn't go
-  back to the depot midway. So a shortage above the insured limit is never met in full.
-- **How far apart are two kiosks?** There's no road map, so it's the straight line over the Earth.
 - **Should a suspicious place be refused?** It isn't. A latitude that has lost its minus sign puts a
-  Nairobi kiosk 280 km away, and the courier is sent there. Two names at one place are two kiosks, as
-  they may be in a market. A greatest distance from the depot would catch the first.
+  Nairobi kiosk 280 km away, and the courier is sent there. A greatest distance from the depot would
+  catch it.
 - **Should a repeated heading be allowed on a column that isn't used?** It's refused, so a sheet with
   two "Phone" columns needs one renamed. The alternative is to ignore both.
 
@@ -28,6 +19,14 @@ SPEC.md is a short brief, so these were decided here. The owner may want them ot
 6. The new plan is never worse than the old planner's.
 
 ## Other rules
+- Plans rank by unmet need, then spare cash left, then distance. A kilometre has no price, so the new
+  route can be longer than the old one, even for the sake of a few shillings.
+- Unmet need is one total, and no kiosk has priority. A distant kiosk may get nothing while nearer
+  ones get all they need.
+- A kiosk may be served in part, but only once, and the courier doesn't return to the depot midway.
+  So a shortage above the insured limit is never met in full.
+- Distances are straight lines over the Earth.
+- Two names at one place are two kiosks.
 - A collection never counts on deposits that are only expected. "Spare cash" is the smaller of the
   estimated surplus and what the kiosk holds above its reserve now.
 - A kiosk that's below its reserve gets nothing if its expected deposits would make that up.
