@@ -108,3 +108,62 @@ test "the courier starts with nothing unless --start is given" with scenarios {
     expect result.exit_code == 0 and result == run_command("{command} --start 0")
   })
 }
+
+const two_kiosks = """
+  name,latitude,longitude,cash,reserve,deposits,withdrawals
+  Ngara,-1.27,36.82,90000,50000,,
+  Kibera,-1.31,36.79,10000,40000,,
+  """
+
+const two_kiosks_plans = """
+  New plan (amounts in KSh)
+  Stop  Kiosk          Collect  Deliver  Carrying
+        Leave depot                             0
+     1  Ngara           40,000             40,000
+     2  Kibera                   30,000    10,000
+        Back at depot                      10,000
+  0 at the start + 40,000 collected - 30,000 delivered = 10,000 returned
+
+  Old plan (amounts in KSh)
+  Stop  Kiosk          Collect  Deliver  Carrying
+        Leave depot                             0
+     1  Ngara           40,000             40,000
+     2  Kibera                   30,000    10,000
+        Back at depot                      10,000
+  0 at the start + 40,000 collected - 30,000 delivered = 10,000 returned
+
+            Stops  Distance (km)  Unmet need  Spare cash left  Lowest cash  Highest cash
+  Old plan      2           11.4           0                0            0        40,000
+  New plan      2           11.4           0                0            0        40,000
+
+  """
+
+fn run_from_nairobi(sheet: Str, options: Str = "") -> CommandResult {
+  scenarios.write_file("k.csv", sheet)
+  run_command("k.csv --depot -1.2864,36.8172 --limit 250000 --start 0 {options}")
+}
+
+test "columns that aren't used may have the same heading" with scenarios {
+  with_phones = """
+    Phone,name,latitude,longitude,cash,reserve,Phone,deposits,withdrawals, phone\u{20}
+    0701,Ngara,-1.27,36.82,90000,50000,0702,,,
+    0703,Kibera,-1.31,36.79,10000,40000,,,,0704
+    """
+
+  with_tool(() => {
+    expect run_from_nairobi(two_kiosks) == CommandResult { stdout: two_kiosks_plans }
+    expect run_from_nairobi(with_phones) == CommandResult { stdout: two_kiosks_plans }
+  })
+}
+
+test "a column that's used can't be given twice" with scenarios {
+  sheet = """
+    name,latitude,longitude,cash,reserve,deposits,withdrawals, Cash
+    Ngara,-1.27,36.82,90000,50000,,,70000
+    Kibera,-1.31,36.79,10000,40000,,,0
+    """
+
+  with_tool(() => {
+    expect run_from_nairobi(sheet) == refused("k.csv: two columns have the same name, on line 1")
+  })
+}
