@@ -120,6 +120,65 @@ test "a note may have several lines, with commas and numbers" (seed: u64) {
     == parse(as_csv(shuffled_table("", seed)))
 }
 
+const used_headings: List<Text> = [
+  "name", "latitude", "longitude", "cash", "reserve", "deposits", "withdrawals",
+]
+
+// There are only a few, so that they often repeat.
+const other_headings: List<Text> = [
+  "Phone",
+  " phone ",
+  "PHONE",
+  "",
+  " ",
+  "Cash 2",
+  "1:cash",
+  "Phone,\r\n\"home\"",
+  "\n",
+]
+
+fn quoted(cell: Str) -> Text { "\"{cell.replace("\"", "\"\"")}\"" }
+
+// Puts a column anywhere in the table. Its cells would pass for any of a kiosk's, but aren't right.
+fn add_column(edit rows: List<List<Text>>, heading: Str, edit rng: random.Rng) {
+  at = rng.below(rows[0].size + 1)
+  for number, edit row in rows {
+    row.insert(at, if number == 0 { quoted(heading) } else { "7" })
+  }
+}
+
+test "columns that aren't used change nothing, whatever their headings" (
+  picks: List<u8>,
+  any_heading: Text,
+  seed: u64,
+) {
+  var rows = shuffled_table("", seed), rng = random.new(seed)
+  expected = parse(as_csv(rows))
+  for pick in picks {
+    add_column(edit rows, other_headings[pick % other_headings.size], edit rng)
+  }
+
+  for _ in 0..2 { add_column(edit rows, "#{any_heading}", edit rng) }
+
+  text = each("", "\u{feff}", "\n,,\n") + as_csv(rows)
+  expect parse(text) == expected
+
+  // A refusal still has the right line.
+  expect refusal("{text}\n{as_csv(rows[1..])}")
+    == "line {text.count("\n") + 2}: an earlier kiosk has the same name"
+}
+
+test "a heading that's used is refused if it's given twice, in any case or spacing" (seed: u64) {
+  var rng = random.new(seed)
+  for heading in used_headings {
+    for again in [heading, heading.upper_ascii(), " {heading}\t", "{heading}\n"] {
+      var rows = shuffled_table("", seed)
+      for added in ["Phone", again, "Phone"] { add_column(edit rows, added, edit rng) }
+      expect parse("\n{as_csv(rows)}") fails csv.ParseError { line: 2, kind: :duplicate_column }
+    }
+  }
+}
+
 test "a mistake is refused with its line" {
   expect parse("{header} ,0,0,1,1,,") fails InvalidRow { line: 2, problem: :blank_name }
   expect parse("{header}Ruai,0,0,1,1,,\nRUAI ,1,1,1,1,,") fails InvalidRow {
@@ -236,6 +295,11 @@ test "a number that's out of range is refused with its column" {
 test "a missing column is refused" {
   expect refusal("name,latitude,longitude,cash,deposits,withdrawals\nA,0,0,1,,")
     == "reserve: there's no column with this name, on line 2"
+}
+
+test "the headings that a missing column might have are listed" {
+  expect refusal("name,latitude,longitude,cash,Reserv,deposits,withdrawals\nA,0,0,1,1,,")
+    == "reserve: there's no column with this name (no field matches 'reserv'), on line 2"
 }
 
 test "a file with no kiosks is refused" {
