@@ -6,8 +6,6 @@ SPEC.md is a short brief, so these were decided here. The owner may want them ot
 - **Should a suspicious place be refused?** It isn't. A latitude that has lost its minus sign puts a
   Nairobi kiosk 280 km away, and the courier is sent there. A greatest distance from the depot would
   catch it.
-- **Should a repeated heading be allowed on a column that isn't used?** It's refused, so a sheet with
-  two "Phone" columns needs one renamed. The alternative is to ignore both.
 
 ## Rules that must always hold
 1. The courier's cash never falls below zero or exceeds the insured limit.
@@ -42,8 +40,11 @@ SPEC.md is a short brief, so these were decided here. The owner may want them ot
 - The same input always gives the same plans.
 - Names are the same if they differ only in case, in invisible marks, in the spaces around them, or in
   the kind or number of spaces between two words. A name that shows nothing is blank.
-- Headings may be in any case. Other columns and blank rows are ignored, but no two columns may have
-  the same heading, unless it's blank, and every other row needs a cell for each.
+- Headings may be in any case, with spaces around them. One of the seven that's given twice is refused.
+- Other columns are ignored, whatever their headings and however often those appear. The file still
+  has to be valid CSV, so a heading with a quote in it has to be quoted.
+- Blank rows are ignored. Every other row is taken for a kiosk, even if it only has something in a
+  column that isn't used, and it needs a cell for each column.
 - A quoted cell may have several lines. But if it also has a row's worth of commas, with four or more
   plain numbers between them, the file is refused, since stray quotes have probably hidden a kiosk.
 - A file with no kiosks is refused, and so is a kiosk whose deposits and withdrawals cover different

@@ -55,8 +55,9 @@ Row is csv.Csv
 pub fn parse(text: Str) -> List<Kiosk> {
   rows = with_blank_rows_emptied(text)
   refuse_hidden_rows(rows)
-  var reader = csv.named_reader(rows, ',')
-  reader.rename_columns(name => name.trim().lower_ascii())
+  numbered = with_headings_numbered(rows)
+  var reader = csv.named_reader(numbered, ',')
+  name_columns(edit reader)
 
   var kiosks = List<Kiosk>(), names = Set<Text>()
   while reader.next() {
@@ -106,6 +107,29 @@ fn refuse_hidden_rows(text: Str) {
       }
     }
   }
+}
+
+// The named reader refuses any heading that's repeated, before it can be told which ones matter. So
+// it's given "0:Phone" and "8:Phone", and `name_columns` takes the numbers off again.
+fn with_headings_numbered(text: Str) -> Text {
+  var reader = csv.reader(text, ',')
+  if not reader.next() { return text }
+
+  var changes = List<csv.Change>()
+  for at, heading in reader.row { changes.push(:set(reader.row_number, at, "{at}:{heading}")) }
+  csv.with_changes(text, csv.Writer.for_programs(','), changes)
+}
+
+// Fails if a heading that's used is repeated. Any other repeat is left without a name, which the
+// reader allows.
+fn name_columns(edit reader: csv.Reader) {
+  used = csv.column_names<Row>()
+  var seen = Set<Text>()
+  reader.rename_columns(numbered => {
+    (_, some(heading)) = numbered.cut(':') else panic("every heading was numbered")
+    name = heading.trim().lower_ascii()
+    if seen.add(name) or used.has(name) { name } else { "" }
+  })
 }
 
 // A name without what a reader wouldn't notice: its case, invisible marks, and the kind or number
