@@ -168,6 +168,11 @@ test "columns that aren't used change nothing, whatever their headings" (
     == "line {text.count("\n") + 2}: an earlier kiosk has the same name"
 }
 
+test "a heading may have several lines, with commas and numbers" {
+  years = quoted("Audited in\n2019,2020,2021,2022,2023,2024,2025,2026")
+  expect parse("{header.trim()},{years}\nA,0,0,1,1,,,yes").size == 1
+}
+
 test "a heading that's used is refused if it's given twice, in any case or spacing" (seed: u64) {
   var rng = random.new(seed)
   for heading in used_headings {
