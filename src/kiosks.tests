@@ -173,6 +173,24 @@ test "a heading may have several lines, with commas and numbers" {
   expect parse("{header.trim()},{years}\nA,0,0,1,1,,,yes").size == 1
 }
 
+test "a heading is taken for a kiosk's row just when it has a kiosk's place" (seed: u64) {
+  rows = shuffled_table("", seed)
+  other_cell = each("2026", "-181", "", "n/a")
+  for at, heading in rows[0] {
+    // The last heading's second line is Gikomba's row, but for one cell.
+    var figures = copy rows[1]
+    figures[at] = other_cell
+    last_heading = quoted("Figures\n{figures.join(",")},1,2")
+    text = "{rows[0].join(",")},{last_heading}\n{rows[2].join(",")},"
+
+    if heading is "latitude" | "longitude" {
+      expect parse(text).map(kiosk => kiosk.name) == ["Kibera"]
+    } else {
+      expect parse(text) fails InvalidRow { line: 1, problem: :hidden_row }
+    }
+  }
+}
+
 test "a heading that's used is refused if it's given twice, in any case or spacing" (seed: u64) {
   var rng = random.new(seed)
   for heading in used_headings {
