@@ -47,5 +47,7 @@ SPEC.md is a short brief, so these were decided here. The owner may want them ot
   column that isn't used, and it needs a cell for each column.
 - A quoted cell may have several lines. But if it also has a row's worth of commas, with four or more
   plain numbers between them, the file is refused, since stray quotes have probably hidden a kiosk.
+  A heading is only refused for this if a later line of it also has a place, in the columns for
+  latitude and longitude. It can't then be told from a kiosk's row, whose need would go unreported.
 - A file with no kiosks is refused, and so is a kiosk whose deposits and withdrawals cover different
   numbers of days.

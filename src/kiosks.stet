@@ -96,18 +96,35 @@ fn with_blank_rows_emptied(text: Str) -> Text {
 // and numbers for a latitude, a longitude, cash and a reserve, which a real note is unlikely to
 // have.
 fn refuse_hidden_rows(text: Str) {
-  var reader = csv.reader(text, ',')
+  var reader = csv.reader(text, ','), is_headings = true
   while reader.next() {
     for cell in reader.row {
       if not cell.has('\n') or cell.count(",") < reader.row.size - 1 { continue }
+      if is_headings and not may_hide_a_place(cell, reader.row) { continue }
 
       parts = cell.lines().flat_map(line => line.split(',').list())
       if parts.count(part => part.trim().to_float() is not none) >= 4 {
         fail InvalidRow { line: reader.line, problem: :hidden_row }
       }
     }
+
+    is_headings = false
   }
 }
+
+// A heading may say anything, unless a later line of it has a place just where a kiosk's row would.
+// If those columns are missing, the quote may have taken in their headings too.
+fn may_hide_a_place(heading: Str, headings: [Text]) -> Bool {
+  names = headings.map(column_name)
+  north = names.find("latitude") else return true
+  east = names.find("longitude") else return true
+  heading.lines()[1..].any(line => {
+    cells = line.split(',').list()
+    max(north, east) < cells.size and Place.read("{cells[north]},{cells[east]}") is not none
+  })
+}
+
+fn column_name(heading: Str) -> Text { heading.trim().lower_ascii() }
 
 // The named reader refuses any heading that's repeated, before it can be told which ones matter. So
 // it's given "0:Phone" and "8:Phone", and `name_columns` takes the numbers off again.
@@ -127,7 +144,7 @@ fn name_columns(edit reader: csv.Reader) {
   var seen = Set<Text>()
   reader.rename_columns(numbered => {
     (_, some(heading)) = numbered.cut(':') else panic("every heading was numbered")
-    name = heading.trim().lower_ascii()
+    name = column_name(heading)
     if seen.add(name) or used.has(name) { name } else { "" }
   })
 }
