@@ -167,3 +167,26 @@ test "a column that's used can't be given twice" with scenarios {
     expect run_from_nairobi(sheet) == refused("k.csv: two columns have the same name, on line 1")
   })
 }
+
+fn too_far(line: Int, kilometres: Str, radius: Str = "100") -> CommandResult {
+  refused(
+    "k.csv: line {line}: this kiosk is {kilometres} km from the depot, and --radius is {radius} km."
+      + " Check its latitude and longitude, and --depot"
+  )
+}
+
+test "a slip in a kiosk's place is refused" with scenarios {
+  (slip, kilometres) = each(("1.31,36.79", "288.722"), ("36.79,-1.31", "5,776.427"))
+  with_tool(() => {
+    expect run_from_nairobi(two_kiosks.replace("-1.31,36.79", slip)) == too_far(3, kilometres)
+  })
+}
+
+test "a kiosk may be 100 km away but not a metre more, even if it needs no visit" with scenarios {
+  with_tool(() => {
+    expect run_from_nairobi("{two_kiosks}\nKiriaini,-0.387077,36.8172,30000,30000,,")
+      == CommandResult { stdout: two_kiosks_plans }
+    expect run_from_nairobi("{two_kiosks}\nKiriaini,-0.387069,36.8172,30000,30000,,")
+      == too_far(4, "100.001")
+  })
+}
