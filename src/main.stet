@@ -1,4 +1,4 @@
-// cashrun KIOSKS --depot LAT,LON --limit KSH [--start KSH]
+// cashrun KIOSKS --depot LAT,LON --limit KSH [--start KSH] [--radius KM]
 //
 // Plans a courier's run between mobile money kiosks.
 import cli
@@ -7,7 +7,7 @@ import system
 import ./days { Courier }
 import ./kiosks { Kiosk, Shillings }
 import ./legacy
-import ./places { Place }
+import ./places { Place, Radius }
 import ./report
 import ./search
 
@@ -18,10 +18,15 @@ data Options {
   depot: Place,          // where the run starts and ends, in degrees
   limit: Shillings,      // the most that the courier is insured to carry
   start: Shillings = 0,  // the cash that the courier starts with
+  radius: Radius = 100,  // refuse the file if a kiosk is further than this from the depot
 } where start <= limit, "--start is above --limit"
 
 Options is cli.Cli {
-  kiosks as "KIOSKS", depot as "--depot LAT,LON", limit as "--limit KSH", start as "--start KSH"
+  kiosks as "KIOSKS",
+  depot as "--depot LAT,LON",
+  limit as "--limit KSH",
+  start as "--start KSH",
+  radius as "--radius KM"
 }
 
 // The plans are made with the limit, the starting cash and the depot on the command line, and for
@@ -42,6 +47,15 @@ claim before search.improve(start) {
 claim before report.of_plans(old_plan, new_plan) {
   any search.improve(start) returned found {
     identical(old_plan, start) and identical(new_plan, found)
+  }
+}
+
+// No plan is reported for a day that has a kiosk beyond the radius, whether it's a stop or not.
+claim before report.of_plans(old_plan, new_plan) {
+  any cli.read<Options>(_, _, _, _, _) returned options {
+    every site in old_plan.day.sites + new_plan.day.sites {
+      options.depot.metres_to(site.kiosk.place) <= 1000 * options.radius
+    }
   }
 }
 

@@ -190,3 +190,12 @@ test "a kiosk may be 100 km away but not a metre more, even if it needs no visit
       == too_far(4, "100.001")
   })
 }
+
+test "a radius is a whole number from 1 to 25,000" with scenarios {
+  radius = each("0", "-1", "25001", "2.5", "1e2", "100km", "99999999999999999999", "")
+  with_tool(() => {
+    result = run_from_nairobi(two_kiosks, "--radius {radius}")
+    expect result.exit_code == 2 and result.stdout == "" and result.stderr.contains("--radius")
+    expect result.stderr.contains("--help")
+  })
+}
