@@ -1,12 +1,5 @@
 # Notes
 
-## Open questions
-SPEC.md is a short brief, so these were decided here. The owner may want them otherwise.
-
-- **Should a suspicious place be refused?** It isn't. A latitude that has lost its minus sign puts a
-  Nairobi kiosk 280 km away, and the courier is sent there. A greatest distance from the depot would
-  catch it.
-
 ## Rules that must always hold
 1. The courier's cash never falls below zero or exceeds the insured limit.
 2. Starting cash plus collections minus deliveries equals the cash returned, to the shilling.
@@ -15,6 +8,9 @@ SPEC.md is a short brief, so these were decided here. The owner may want them ot
    shortage.
 5. The unmet need that's reported is exactly the shortage that the plan leaves.
 6. The new plan is never worse than the old planner's.
+7. No plan is printed for a file with a kiosk beyond the radius. The radius never changes a plan.
+8. A column that isn't used never changes the plans. Its heading never gets a file refused, unless it
+   can't be told from a kiosk's row behind a stray quote.
 
 ## Other rules
 - Plans rank by unmet need, then spare cash left, then distance. A kilometre has no price, so the new
@@ -51,3 +47,5 @@ SPEC.md is a short brief, so these were decided here. The owner may want them ot
   latitude and longitude. It can't then be told from a kiosk's row, whose need would go unreported.
 - A file with no kiosks is refused, and so is a kiosk whose deposits and withdrawals cover different
   numbers of days.
+- The radius is checked once the whole file has been read, so any other mistake in it is reported
+  first. The refusal gives the kiosk's distance to the metre.

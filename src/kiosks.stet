@@ -1,7 +1,7 @@
 // What's known about each kiosk, and how it's read from a CSV file.
 import csv
 import unicode
-import ./places { Latitude, Longitude, Place }
+import ./places { Latitude, Longitude, Place, Radius }
 
 // This is several times all the banknotes in Kenya. It keeps sums far from overflowing.
 pub const max_shillings = 1_000_000_000_000
@@ -12,6 +12,7 @@ pub type Shillings = Int where 0 <= it <= max_shillings
 pub data Trade { deposits: Shillings, withdrawals: Shillings }
 
 pub data Kiosk {
+  line: Int,  // where its row starts in the file
   name: Text,
   place: Place,
   cash: Shillings,
@@ -40,6 +41,17 @@ NoKiosks is Shown {
   fn text(self) -> LogLine { "there are no kiosks" }
 }
 
+pub data TooFar { line: Int, metres: Int, radius: Radius }
+
+// The distance is given to the metre, or one that's just beyond the radius would look equal to it.
+TooFar is Shown {
+  fn text(self) -> Text {
+    kilometres = "{(@metres / 1000).with_commas()}.{(@metres % 1000).zero_pad(3)}"
+    "line {@line}: this kiosk is {kilometres} km from the depot, and --radius is"
+      + " {@radius.with_commas()} km. Check its latitude and longitude, and --depot"
+  }
+}
+
 data Row {
   name: Text,
   latitude: Latitude,
@@ -62,7 +74,7 @@ pub fn parse(text: Str) -> List<Kiosk> {
   var kiosks = List<Kiosk>(), names = Set<Text>()
   while reader.next() {
     line = reader.line
-    kiosk = reader.decode<Row>().kiosk() catch Problem(problem) {
+    kiosk = reader.decode<Row>().kiosk(line) catch Problem(problem) {
       fail InvalidRow { line, problem }
     }
 
@@ -74,6 +86,26 @@ pub fn parse(text: Str) -> List<Kiosk> {
 
   if kiosks.is_empty() { fail NoKiosks {} }
   kiosks
+}
+
+// A slip in a latitude or a longitude could send the courier across the country.
+pub fn refuse_beyond(kiosks: [Kiosk], depot: Place, radius: Radius) {
+  claim succeeds == every kiosk in kiosks { depot.metres_to(kiosk.place) <= 1000 * radius }
+
+  // It's the first such kiosk that's blamed.
+  claim if fails TooFar(blamed) {
+    any at, kiosk in kiosks {
+      blamed.line == kiosk.line
+        and blamed.metres == depot.metres_to(kiosk.place)
+        and blamed.metres > 1000 * radius
+        and every earlier in kiosks[..at] { depot.metres_to(earlier.place) <= 1000 * radius }
+    }
+  }
+
+  for kiosk in kiosks {
+    metres = Int(depot.metres_to(kiosk.place))
+    if metres > 1000 * radius { fail TooFar { line: kiosk.line, metres, radius } }
+  }
 }
 
 // A spreadsheet saves a blank row as commas, perhaps with quotes. The named reader skips an empty
@@ -160,7 +192,7 @@ fn name_as_read(name: Str) -> Text {
   unicode.name_key(unicode.words(visible).join(" "))
 }
 
-fn Row.kiosk(self) -> Kiosk {
+fn Row.kiosk(self, line: Int) -> Kiosk {
   name = unicode.trim(@name)
   if name_as_read(name).is_empty() { fail Problem.blank_name }
 
@@ -169,6 +201,7 @@ fn Row.kiosk(self) -> Kiosk {
   if deposits.size != withdrawals.size { fail Problem.uneven_history }
 
   Kiosk {
+    line,
     name,
     place: Place { latitude: @latitude, longitude: @longitude },
     cash: @cash,

@@ -7,9 +7,15 @@ fn refusal(text: Str) -> Text {
   "accepted"
 }
 
+// What's read, wherever in the file it was.
+fn parse_without_lines(text: Str) -> List<Kiosk> {
+  parse(text).map(kiosk => Kiosk { ..kiosk, line: 0 })
+}
+
 test "a row is read" {
   expect parse("{header} Kibera ,-1.5,36.75,900,200,10; 20,30;40\n") == [
     Kiosk {
+      line: 2,
       name: "Kibera",
       place: Place { latitude: -1.5, longitude: 36.75 },
       cash: 900,
@@ -59,7 +65,7 @@ test "blank rows of any width and spelling change nothing but the line numbers" 
     if rows.get(at) is some(row) { text.add("{row}{ending}") }
   }
 
-  expect parse(text) == parse(rows.join("\n"))
+  expect parse_without_lines(text) == parse_without_lines(rows.join("\n"))
   expect refusal("{text}a,0,0,1,1,,")
     == "line {text.count("\n") + 1}: an earlier kiosk has the same name"
 }
@@ -116,8 +122,8 @@ test "a note may have several lines, with commas and numbers" (seed: u64) {
     "1, 2, 3, 4, 5, 6, 7, 8",
   )
 
-  expect parse(as_csv(shuffled_table("\"{note}\"", seed)))
-    == parse(as_csv(shuffled_table("", seed)))
+  expect parse_without_lines(as_csv(shuffled_table("\"{note}\"", seed)))
+    == parse_without_lines(as_csv(shuffled_table("", seed)))
 }
 
 const used_headings: List<Text> = [
@@ -153,7 +159,7 @@ test "columns that aren't used change nothing, whatever their headings" (
   seed: u64,
 ) {
   var rows = shuffled_table("", seed), rng = random.new(seed)
-  expected = parse(as_csv(rows))
+  expected = parse_without_lines(as_csv(rows))
   for pick in picks {
     add_column(edit rows, other_headings[pick % other_headings.size], edit rng)
   }
@@ -161,7 +167,7 @@ test "columns that aren't used change nothing, whatever their headings" (
   for _ in 0..2 { add_column(edit rows, "#{any_heading}", edit rng) }
 
   text = each("", "\u{feff}", "\n,,\n") + as_csv(rows)
-  expect parse(text) == expected
+  expect parse_without_lines(text) == expected
 
   // A refusal still has the right line.
   expect refusal("{text}\n{as_csv(rows[1..])}")

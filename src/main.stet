@@ -73,6 +73,10 @@ fn read_kiosks(file: cli.File) -> List<Kiosk> {
 fn run(options: Options) {
   courier = Courier { depot: options.depot, starting_cash: options.start, limit: options.limit }
   all_kiosks = read_kiosks(options.kiosks)
+  kiosks.refuse_beyond(all_kiosks, options.depot, options.radius) catch e {
+    fail Failure { exit_code: 2, message: "{options.kiosks}: {e}" }
+  }
+
   old_plan = legacy.old_plan(all_kiosks, courier) catch e {
     fail Failure { exit_code: 1, message: "{e}" }
   }

@@ -199,3 +199,42 @@ test "a radius is a whole number from 1 to 25,000" with scenarios {
     expect result.stderr.contains("--help")
   })
 }
+
+test "--radius replaces the 100 km, and changes no plan" with scenarios {
+  with_tool(() => {
+    expect run_from_nairobi(two_kiosks, "--radius {each(5, 100, 25_000)}")
+      == CommandResult { stdout: two_kiosks_plans }
+    expect run_from_nairobi(two_kiosks.replace("-1.31", "1.31"), "--radius 300")
+      == CommandResult { stdout: two_kiosks_plans.replace(" 11.4", "577.5") }
+  })
+}
+
+test "the first kiosk beyond the radius is blamed, and not the furthest" with scenarios {
+  sheet = "{two_kiosks}\nKayole,-1.28,36.92,0,20000,,"
+  with_tool(() => {
+    expect run_from_nairobi(sheet, "--radius 1") == too_far(2, "1.850", radius: "1")
+    expect run_from_nairobi(sheet, "--radius 3") == too_far(3, "4.004", radius: "3")
+    expect run_from_nairobi(sheet, "--radius 11") == too_far(4, "11.450", radius: "11")
+  })
+}
+
+test "a distant kiosk's line counts blank rows, and the lines inside a cell" with scenarios {
+  sheet = """
+    ,,
+    name,latitude,longitude,cash,reserve,deposits,withdrawals,"Phone
+    (day)",Phone,Phone
+    Ngara,-1.27,36.82,90000,50000,,,"0701
+    0702",,
+
+    Kibera,1.31,36.79,10000,40000,,,,,
+    """
+
+  with_tool(() => { expect run_from_nairobi(sheet) == too_far(7, "288.722") })
+}
+
+test "a slip in the depot is refused too" with scenarios {
+  with_tool(() => {
+    scenarios.write_file("k.csv", two_kiosks)
+    expect run_command("k.csv --depot 1.2864,36.8172 --limit 250000") == too_far(2, "284.259")
+  })
+}

@@ -16,6 +16,7 @@ pub fn courier(starting_cash: Shillings, limit: Shillings) -> Courier {
 
 pub fn kiosk(steps_east: Int, above_reserve: Int, history: [Trade] = []) -> Kiosk {
   Kiosk {
+    line: 2,
     name: "at {steps_east}",
     place: place(steps_east),
     cash: reserve + above_reserve,

@@ -16,7 +16,7 @@ grep -q 'no such file or folder' err
 # Only some systems have a device that's always full.
 if [ -c /dev/full ]; then
   code=0
-  "$PROGRAM" "$example" --depot 0,36 --limit 5 > /dev/full 2> err || code=$?
+  "$PROGRAM" "$example" --depot -1.2864,36.8172 --limit 5 > /dev/full 2> err || code=$?
   test "$code" = 3
   grep -q 'the output is incomplete' err
 fi
