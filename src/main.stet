@@ -59,6 +59,13 @@ claim before report.of_plans(old_plan, new_plan) {
   }
 }
 
+// Nor is a file held to any other depot or radius than the command line's.
+claim before kiosks.refuse_beyond(checked, depot, radius) {
+  any cli.read<Options>(_, _, _, _, _) returned options {
+    identical(depot, options.depot) and radius == options.radius
+  } and any kiosks.parse returned parsed { identical(checked, parsed) }
+}
+
 claim before io.write_stdout(output) {
   any report.of_plans returned text { output == text.bytes }
 }
