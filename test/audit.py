@@ -32,7 +32,7 @@ def generate(rng, count, most):
     return kiosks
 
 
-def run(kiosks, start, limit):
+def run(kiosks, start, limit, *more_options):
     with open("kiosks.csv", "w") as file:
         print("name,latitude,longitude,cash,reserve,deposits,withdrawals", file=file)
         for name, kiosk in kiosks.items():
@@ -40,7 +40,14 @@ def run(kiosks, start, limit):
             print(name, *kiosk.place, kiosk.cash, kiosk.reserve, *history, sep=",", file=file)
 
     options = ["--depot", "%s,%s" % DEPOT, "--start", str(start), "--limit", str(limit)]
-    return subprocess.check_output([os.environ["PROGRAM"], "kiosks.csv", *options], text=True)
+    command = [os.environ["PROGRAM"], "kiosks.csv", *options, *more_options]
+    return subprocess.run(command, capture_output=True, text=True)
+
+
+def plans(*arguments):
+    result = run(*arguments)
+    assert result.returncode == 0, result.stderr
+    return result.stdout
 
 
 def estimate(kiosk):
@@ -136,7 +143,7 @@ def audit_plan(kiosks, start, limit, section, summary):
 
 
 def audit(kiosks, start, limit):
-    new, *still_short, old, comparison = run(kiosks, start, limit).split("\n\n")
+    new, *still_short, old, comparison = plans(kiosks, start, limit).split("\n\n")
     _header, old_summary, new_summary = comparison.splitlines()
     _, old_rank = audit_plan(kiosks, start, limit, old, old_summary)
     need, new_rank = audit_plan(kiosks, start, limit, new, new_summary)
@@ -146,6 +153,18 @@ def audit(kiosks, start, limit):
     listed = [row.split() for section in still_short for row in section.splitlines()[1:]]
     assert [(name, number(cell)) for name, cell in listed] == [n for n in need.items() if n[1] > 0]
     return old_rank, new_rank
+
+
+def audit_radius(kiosks):
+    """The least radius that holds every kiosk changes no plan, and one kilometre less is refused."""
+    distances = [distance(DEPOT, kiosk.place) for kiosk in kiosks.values()]
+    least = math.ceil(max(distances) / 1000)
+    assert plans(kiosks, 0, 100, "--radius", str(least)) == plans(kiosks, 0, 100, "--radius", "25000")
+
+    line, metres = next((line, m) for line, m in enumerate(distances, 2) if m > 1000 * (least - 1))
+    result = run(kiosks, 0, 100, "--radius", str(least - 1))
+    assert (result.returncode, result.stdout) == (2, ""), "a distant kiosk was accepted"
+    assert f"line {line}: this kiosk is {metres / 1000:,.3f} km" in result.stderr, result.stderr
 
 
 def main():
@@ -163,9 +182,17 @@ def main():
         old_rank, _ = audit({"K0": Kiosk(place, 1, 0, [], [])}, 0, 1)
         assert old_rank == (0, 0, metres)
 
+    # A kiosk is moved within the town, then anywhere, and then to the far side of the Earth.
+    anywhere = random.Random(3)
+    slips = [(anywhere.uniform(-90, 90), anywhere.uniform(-180, 180)) for _ in range(4)]
+    for place in (DEPOT, *slips, (-DEPOT[0], DEPOT[1] - 180)):
+        kiosks = generate(anywhere, 10, 100)
+        kiosks["K4"] = kiosks["K4"]._replace(place=place)
+        audit_radius(kiosks)
+
     # With this many kiosks, the route that's found depends on how the search is shaken.
     kiosks = generate(random.Random(2), 80, 150_000)
-    assert run(kiosks, 50_000, 250_000) == run(kiosks, 50_000, 250_000), "two runs differ"
+    assert plans(kiosks, 50_000, 250_000) == plans(kiosks, 50_000, 250_000), "two runs differ"
 
     old_rank, new_rank = audit(generate(rng, 1500, 150_000), 50_000, 250_000)
     assert new_rank < old_rank, "a large route wasn't improved"
