@@ -11,6 +11,9 @@
 7. No plan is printed for a file with a kiosk beyond the radius. The radius never changes a plan.
 8. A column that isn't used never changes the plans. Its heading never gets a file refused, unless it
    can't be told from a kiosk's row behind a stray quote.
+9. With a shift, every stop in both plans begins and ends within its kiosk's hours, and the courier is
+   back by the shift's end. The printed times are the route's true times.
+10. Without `--shift`, time plays no part, and `opens` and `closes` are columns that aren't used.
 
 ## Other rules
 - Plans rank by unmet need, then spare cash left, then distance. A kilometre has no price, so the new
@@ -36,7 +39,7 @@
 - The same input always gives the same plans.
 - Names are the same if they differ only in case, in invisible marks, in the spaces around them, or in
   the kind or number of spaces between two words. A name that shows nothing is blank.
-- Headings may be in any case, with spaces around them. One of the seven that's given twice is refused.
+- Headings may be in any case, with spaces around them. One that's used and given twice is refused.
 - Other columns are ignored, whatever their headings and however often those appear. The file still
   has to be valid CSV, so a heading with a quote in it has to be quoted.
 - Blank rows are ignored. Every other row is taken for a kiosk, even if it only has something in a
@@ -49,3 +52,12 @@
   numbers of days.
 - The radius is checked once the whole file has been read, so any other mistake in it is reported
   first. The refusal gives the kiosk's distance to the metre.
+- With a shift, the old plan is the old planner's route, less each kiosk where the stop would finish
+  after closing or leave too little time to drive straight back. Its amounts are worked out afresh, and
+  a kiosk that the old planner left out is never added. That's the plan that the new one has to beat.
+- Each stop of the new plan leaves time to drive straight back too, even where rounding would make the
+  way back through another kiosk a minute quicker.
+- Time has no price. The courier leaves at the start of the shift even if that means waiting, and a
+  plan isn't better for being back sooner.
+- A time in the file may have spaces around it. Neither a shift nor a kiosk's hours can pass midnight.
+- With a shift, every kiosk's hours are checked, even if it needs no visit.
