@@ -2,6 +2,7 @@
 import csv
 import unicode
 import ./places { Latitude, Longitude, Place, Radius }
+import ./shifts { Hours, Time, all_day, read_time }
 
 // This is several times all the banknotes in Kenya. It keeps sums far from overflowing.
 pub const max_shillings = 1_000_000_000_000
@@ -18,6 +19,7 @@ pub data Kiosk {
   cash: Shillings,
   reserve: Shillings,
   history: List<Trade>,  // oldest first
+  hours: Hours = all_day,
 }
 
 pub data InvalidRow { line: Int, problem: Problem }
@@ -29,6 +31,9 @@ pub table Problem | message: LogLine {
   bad_withdrawals | "withdrawals must be whole shillings for each day, as in 12000;9500"
   uneven_history  | "deposits and withdrawals must cover the same number of days"
   hidden_row      | "a quote on this row takes in a later kiosk's row"
+  bad_opens       | "opens must be blank, or a time from 0:00 to 24:00, as in 08:30"
+  bad_closes      | "closes must be blank, or a time from 0:00 to 24:00, as in 17:30"
+  never_open      | "the kiosk must close later than it opens"
 }
 
 InvalidRow is Shown {
@@ -64,17 +69,18 @@ data Row {
 
 Row is csv.Csv
 
-pub fn parse(text: Str) -> List<Kiosk> {
+// Unless `uses_hours` is true, the columns opens and closes are ignored like any others.
+pub fn parse(text: Str, uses_hours: Bool = false) -> List<Kiosk> {
   rows = with_blank_rows_emptied(text)
   refuse_hidden_rows(rows)
   numbered = with_headings_numbered(rows)
   var reader = csv.named_reader(numbered, ',')
-  name_columns(edit reader)
+  name_columns(edit reader, uses_hours)
 
   var kiosks = List<Kiosk>(), names = Set<Text>()
   while reader.next() {
     line = reader.line
-    kiosk = reader.decode<Row>().kiosk(line) catch Problem(problem) {
+    kiosk = read_kiosk(reader, uses_hours) catch Problem(problem) {
       fail InvalidRow { line, problem }
     }
 
@@ -171,8 +177,10 @@ fn with_headings_numbered(text: Str) -> Text {
 
 // Fails if a heading that's used is repeated. Any other repeat is left without a name, which the
 // reader allows.
-fn name_columns(edit reader: csv.Reader) {
-  used = csv.column_names<Row>()
+fn name_columns(edit reader: csv.Reader, uses_hours: Bool) {
+  var used = csv.column_names<Row>()
+  if uses_hours { used.append(["opens", "closes"]) }
+
   var seen = Set<Text>()
   reader.rename_columns(numbered => {
     (_, some(heading)) = numbered.cut(':') else panic("every heading was numbered")
@@ -190,6 +198,15 @@ fn name_as_read(name: Str) -> Text {
   }
 
   unicode.name_key(unicode.words(visible).join(" "))
+}
+
+fn read_kiosk(reader: csv.Reader, uses_hours: Bool) -> Kiosk {
+  var kiosk = reader.decode<Row>().kiosk(reader.line)
+  if uses_hours {
+    kiosk.hours = parse_hours(reader.get("opens") else "", reader.get("closes") else "")
+  }
+
+  kiosk
 }
 
 fn Row.kiosk(self, line: Int) -> Kiosk {
@@ -220,4 +237,15 @@ fn parse_days(cell: Str) -> List<Shillings>? {
 
   for part in cell.split(';') { amounts.push(try Shillings.of(try part.trim().to_int())) }
   amounts
+}
+
+fn parse_hours(opens: Str, closes: Str) -> Hours {
+  start = parse_time(opens, if_blank: all_day.start) else fail Problem.bad_opens
+  end = parse_time(closes, if_blank: all_day.end) else fail Problem.bad_closes
+  if end <= start { fail Problem.never_open }
+  Hours { start, end }
+}
+
+fn parse_time(cell: Str, if_blank: Time) -> Time? {
+  if cell.is_blank() { if_blank } else { read_time(unicode.trim(cell)) }
 }

@@ -341,3 +341,46 @@ test "a damaged file is read or refused, and never causes a panic" (position: u1
   if byte is some(new_byte) { bytes[at] = new_byte } else { bytes.truncate(at) }
   _ = refusal(bytes.utf8_lossy())
 }
+
+// A file of one kiosk, with more columns after the usual ones.
+fn with_columns(headings: Str, cells: Str) -> Text {
+  "{header.trim()},{headings}\nA,0,0,1,1,,,{cells}"
+}
+
+fn hours_read(headings: Str, cells: Str) -> Text {
+  "{parse(with_columns(headings, cells), uses_hours: true)[0].hours}"
+}
+
+test hours_read {
+  "opens,closes", "7:00,18:30"       => "07:00-18:30"
+  " CLOSES ,Opens", " 18:30 ,07:00"  => "07:00-18:30"
+  "opens,closes", "23:59,"           => "23:59-24:00"
+  "opens,closes", " ,0:01"           => "00:00-00:01"
+  "opens", "9:30"                    => "09:30-24:00"
+  "closes", "9:30"                   => "00:00-09:30"
+  "Phone,Phone,opens on", "7,8,9:00" => "00:00-24:00"
+}
+
+test "bad hours are refused with their line, but only if hours are used" {
+  (cells, expected) = each(
+    ("dawn,17:00", Problem.bad_opens),
+    ("8,", Problem.bad_opens),
+    ("8:00,24:01", Problem.bad_closes),
+    ("18:00,08:00", Problem.never_open),
+    ("8:00,08:00", Problem.never_open),
+    ("24:00,", Problem.never_open),
+    (",0:00", Problem.never_open),
+  )
+
+  text = with_columns("opens,closes", ",") + "\n\nB,0,0,1,1,,,{cells}"
+  expect parse(text, uses_hours: true) fails InvalidRow(row)
+    and row.line == 4
+    and row.problem == expected
+  expect parse(text) == parse("{header}A,0,0,1,1,,\n\nB,0,0,1,1,,")
+}
+
+test "opens or closes can't be given twice, unless hours aren't used" {
+  text = with_columns(each("opens, Opens", "CLOSES,closes"), "9:00,9:00")
+  expect parse(text, uses_hours: true) fails csv.ParseError { line: 1, kind: :duplicate_column }
+  expect parse(text) == parse("{header}A,0,0,1,1,,")
+}
