@@ -1,6 +1,7 @@
 // What a cash run is planned from.
 import ./kiosks { Kiosk, Shillings, max_shillings }
 import ./places { Place }
+import ./shifts { Shift }
 
 // The courier leaves the depot with the starting cash, and ends the run there.
 pub data Courier { depot: Place, starting_cash: Shillings, limit: Shillings }
@@ -12,7 +13,8 @@ pub type Estimate = Int where -2 * max_shillings <= it <= 2 * max_shillings
 // A kiosk with the old planner's estimate for it.
 pub data Site { kiosk: Kiosk, estimate: Estimate }
 
-pub data Day { courier: Courier, sites: List<Site> }
+// Without a shift, time plays no part.
+pub data Day { courier: Courier, sites: List<Site>, shift: Shift? = none }
 
 // What may be collected. An estimated surplus can count deposits that haven't been made yet, so it
 // may be more than the kiosk holds above its reserve.

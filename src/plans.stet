@@ -1,12 +1,13 @@
 // A route with its amounts. Both planners' routes are built here, a stop at a time, so the claims
 // on Plan hold for everything that's printed.
 import ./days { Day }
-import ./kiosks { Shillings }
+import ./kiosks { Kiosk, Shillings }
 import ./places { Place }
+import ./shifts { Shift, Time, Times }
 
 // `site` is a position in the day's sites. A delivery's amount is negative. `cash` is what the
-// courier carries away from the stop.
-pub data Stop { site: Size, amount: Int, cash: Shillings }
+// courier carries away from the stop. It has times if the day has a shift.
+pub data Stop { site: Size, amount: Int, cash: Shillings, times: Times? = none }
 
 // What the courier carries after making these stops.
 pub spec fn cash_after(day: Day, stops: [Stop]) -> Int {
@@ -42,6 +43,38 @@ spec fn place_after(day: Day, stops: [Stop], made: Int) -> Place {
 pub spec fn legs_length(day: Day, stops: [Stop], legs: Int) -> Int {
   range_list(0, legs)
     .sum(made => Int(place_after(day, stops, made).metres_to(place_after(day, stops, made + 1))))
+}
+
+// When the courier sets off again, after making this many of the stops.
+spec fn time_after(shift: Shift, stops: [Stop], made: Int) -> Int {
+  stop = stops.get(made - 1) else return shift.hours.start
+  times = stop.times else return shift.hours.start
+  times.leave
+}
+
+// When the courier would reach a place, by driving straight there after this many of the stops.
+spec fn arrival(day: Day, shift: Shift, stops: [Stop], made: Int, place: Place) -> Int {
+  time_after(shift, stops, made)
+    + shift.minutes_to_drive(place_after(day, stops, made).metres_to(place))
+}
+
+// When a stop at this kiosk would be finished, if it came after this many of the stops.
+spec fn finish(day: Day, shift: Shift, stops: [Stop], made: Int, kiosk: Kiosk) -> Int {
+  max(arrival(day, shift, stops, made, kiosk.place), kiosk.hours.start) + shift.stop_minutes
+}
+
+// True if a stop at this kiosk could come next, and still finish by closing with time to drive
+// back.
+pub spec fn has_time_for(day: Day, stops: [Stop], kiosk: Kiosk) -> Bool {
+  shift = day.shift else return true
+  leave = finish(day, shift, stops, stops.size, kiosk)
+  leave <= kiosk.hours.end
+    and leave + shift.minutes_to_drive(kiosk.place.metres_to(day.courier.depot)) <= shift.hours.end
+}
+
+spec fn time_back(day: Day, shift: Shift, stops: [Stop]) -> Int {
+  if stops.is_empty() { return shift.hours.start }
+  arrival(day, shift, stops, stops.size, day.courier.depot)
 }
 
 pub type Plan {
@@ -85,6 +118,28 @@ pub type Plan {
     min(site.estimate, 0) <= @taken[at] <= max(site.estimate, 0)
   }
 
+  // Each stop's times are those that the clock gives, from the start of the shift.
+  claim every stop in @stops { (stop.times is none) == (@day.shift is none) }
+  claim every at, stop in @stops {
+    if @day.shift is some(shift) and stop.times is some(times) {
+      kiosk = @day.sites[stop.site].kiosk
+      times.arrive == arrival(@day, shift, @stops, at, kiosk.place)
+        and times.leave == finish(@day, shift, @stops, at, kiosk)
+    }
+  }
+
+  // Every stop begins and ends within its kiosk's hours, and doesn't begin before the courier is
+  // there.
+  claim every stop in @stops {
+    if @day.shift is some(shift) and stop.times is some(times) {
+      open = @day.sites[stop.site].kiosk.hours
+      max(open.start, times.arrive) <= times.leave - shift.stop_minutes and times.leave <= open.end
+    }
+  }
+
+  // The courier is back by the shift's end.
+  claim if @day.shift is some(shift) { time_back(@day, shift, @stops) <= shift.hours.end }
+
 // Less unmet need comes first, then less spare cash left in the kiosks, and then a shorter route.
 pub spec fn is_better(day: Day, stops: [Stop], others: [Stop]) -> Bool {
   if need_left(day, stops) != need_left(day, others) {
@@ -106,6 +161,7 @@ pub table Refusal | message: LogLine {
   above_shortage  | "it delivers more than the kiosk needs"
   above_limit     | "the courier's cash would exceed the insured limit"
   below_zero      | "the courier's cash would fall below zero"
+  no_time         | "it doesn't fit the kiosk's hours and the shift"
 }
 
 // A plan in which the courier stays at the depot.
@@ -122,6 +178,44 @@ pub fn Plan.new(day: Frozen<Day>) -> Plan {
   }
 }
 
+// Where the courier is after the last stop, and the time at which that was finished.
+fn Plan.latest(self, shift: Shift) -> (Place, Time) {
+  last = @stops.last() else return (@day.courier.depot, shift.hours.start)
+  times = last.times else panic("on a day with a shift, every stop has its times")
+  (@day.sites[last.site].kiosk.place, times.leave)
+}
+
+// The times of a stop at this kiosk, if it came next. It's none if that wouldn't fit, or if there's
+// no shift.
+fn Plan.next_times(self, site: Size) -> Times? {
+  shift = try @day.shift
+  (here, now) = @latest(shift)
+  kiosk = @day.sites[site].kiosk
+  metres_back = kiosk.place.metres_to(@day.courier.depot)
+  shift.stop_times(now, here.metres_to(kiosk.place), kiosk.hours, metres_back)
+}
+
+// Whether there's time to stop at this kiosk next, whatever the cash.
+pub fn Plan.can_reach(self, site: Size) -> Bool {
+  require site < @taken.size
+  claim result == has_time_for(@day, @stops, @day.sites[site].kiosk)
+
+  @day.shift is none or @next_times(site) is not none
+}
+
+// When the courier is back at the depot. It's none if there's no shift.
+pub fn Plan.back_at(self) -> Time? {
+  claim (result is none) == (@day.shift is none)
+  claim if @day.shift is some(shift) and result is some(time) {
+    time == time_back(@day, shift, @stops) and time <= shift.hours.end
+  }
+
+  shift = try @day.shift
+  (here, now) = @latest(shift)
+  if @stops.is_empty() { return now }
+  now + shift.minutes_to_drive(here.metres_to(@day.courier.depot))
+}
+
 pub fn Plan.refusal(self, site: Size, amount: Int) -> Refusal? {
   if site >= @day.sites.size { return :unknown_kiosk }
   if @taken[site] != 0 { return :second_visit }
@@ -130,19 +224,22 @@ pub fn Plan.refusal(self, site: Size, amount: Int) -> Refusal? {
   if amount < -@day.sites[site].shortage() { return :above_shortage }
   if @returned + amount > @day.courier.limit { return :above_limit }
   if @returned + amount < 0 { return :below_zero }
+  if not @can_reach(site) { return :no_time }
   none
 }
 
 pub fn Plan.add_stop(edit self, site: Size, amount: Int) {
   proved require @refusal(site, amount) is none
   claim identical(@day, old @day)
-  claim @stops == old @stops + [Stop { site, amount, cash: @returned }]
+  claim @stops
+    == old @stops + [Stop { site, amount, cash: @returned, times: (old self).next_times(site) }]
 
+  times = @next_times(site)
   @returned += amount
   @collected += max(amount, 0)
   @delivered += max(-amount, 0)
   @taken[site] = amount
-  @stops.push(Stop { site, amount, cash: @returned })
+  @stops.push(Stop { site, amount, cash: @returned, times })
 }
 
 // Each stop serves its kiosk in full, unless it empties the courier's bag or fills it to the limit.
@@ -154,23 +251,27 @@ pub spec fn Plan.moves_all_it_can(self) -> Bool {
   }
 }
 
-// Goes to a kiosk next, and collects or delivers as much as possible. If that's nothing, there's no
-// stop.
+// Goes to a kiosk next, and collects or delivers as much as possible. If that's nothing, or
+// there isn't time, there's no stop.
 pub fn Plan.serve(edit self, site: Size) {
   require site < @taken.size and @taken[site] == 0
   proved require site < @taken.size and @taken[site] == 0
   claim identical(@day, old @day)
   claim if (old self).moves_all_it_can() { @moves_all_it_can() }
   claim every other, amount in @taken { other == site or amount == (old @taken)[other] }
-  claim @taken[site] == @day.sites[site].full_amount()
-    or @returned == 0
-    or @returned == @day.courier.limit
-  claim @collected
-    == old @collected + min(@day.sites[site].spare(), @day.courier.limit - old @returned)
-  claim @delivered == old @delivered + min(@day.sites[site].shortage(), old @returned)
+  claim if has_time_for(@day, old @stops, @day.sites[site].kiosk) {
+    (@taken[site] == @day.sites[site].full_amount()
+        or @returned == 0
+        or @returned == @day.courier.limit)
+      and @collected
+        == old @collected + min(@day.sites[site].spare(), @day.courier.limit - old @returned)
+      and @delivered == old @delivered + min(@day.sites[site].shortage(), old @returned)
+  } else {
+    identical(self, old self)
+  }
 
   amount = @day.sites[site].full_amount().clamp(-@returned, @day.courier.limit - @returned)
-  if amount != 0 { @add_stop(site, amount) }
+  if amount != 0 and @can_reach(site) { @add_stop(site, amount) }
 }
 
 // True if a courier who goes to the kiosks in this order may move these amounts, one for each. An
@@ -197,16 +298,20 @@ pub fn Plan.serving(day: Frozen<Day>, order: [Size]) -> Plan {
   claim identical(result.day, day)
   claim result.moves_all_it_can()
 
-  // For this order of kiosks, no other amounts leave less need unmet, or less spare cash.
+  // For this order of kiosks, no other amounts leave less need unmet, or less spare cash. With a
+  // shift, that's so if no kiosk is passed over.
   claim every amounts: [Int] {
-    if may_move(day, order, amounts) { moves_at_most(amounts, result.delivered, result.collected) }
+    if may_move(day, order, amounts) and (day.shift is none or result.stops.size == order.size) {
+      moves_at_most(amounts, result.delivered, result.collected)
+    }
   }
 
   var plan = Plan.new(day)
   for at, site in order {
     invariant every later in at..order.size { plan.taken[order[later]] == 0 }
+    invariant plan.stops.size <= at
     invariant every amounts: [Int] {
-      if may_move(day, order, amounts) {
+      if may_move(day, order, amounts) and (day.shift is none or plan.stops.size == at) {
         moves_at_most(amounts[..at], plan.delivered, plan.collected)
       }
     }
@@ -215,7 +320,7 @@ pub fn Plan.serving(day: Frozen<Day>, order: [Size]) -> Plan {
     spec collected = plan.collected
     plan.serve(site)
     prove every amounts: [Int] {
-      if may_move(day, order, amounts) {
+      if may_move(day, order, amounts) and (day.shift is none or plan.stops.size == at + 1) {
         moves_at_most(amounts[..at + 1], plan.delivered, plan.collected)
       }
     } by {
@@ -224,6 +329,18 @@ pub fn Plan.serving(day: Frozen<Day>, order: [Size]) -> Plan {
   }
 
   plan
+}
+
+// Takes this plan's kiosks in order, and passes over those that there isn't time for.
+pub fn Plan.trimmed(self, shift: Shift) -> Plan {
+  claim identical(result.day.courier, @day.courier) and identical(result.day.sites, @day.sites)
+  claim result.day.shift == shift
+  claim result.moves_all_it_can()
+
+  Plan.serving(
+    Frozen.of(Day { courier: @day.courier, sites: @day.sites, shift }),
+    @stops.map(stop => stop.site),
+  )
 }
 
 // A courier who has delivered and collected at least as much as another, and moves all that can be

@@ -1,5 +1,5 @@
 import ./days { Site }
-import ./samples { courier, day, kiosk }
+import ./samples { courier, day, kiosk, shift, timed }
 
 test "each stop moves as much as the kiosk and the courier's cash allow" {
   plan =
@@ -37,4 +37,44 @@ test "a stop is refused one shilling past each rule, and allowed at it" {
   expect plan.refusal(4, -41) == :below_zero and plan.refusal(4, -40) is none
   expect plan.refusal(1, Int.min_value()) == :above_shortage
   expect plan.refusal(2, Int.max_value()) == :above_spare
+}
+
+// Each stop's site, amount, arrival and departure.
+fn timetable(plan: Plan) -> List<(Int, Int, Int, Int)> {
+  plan.stops.map(stop => {
+    times = stop.times else panic("the day has a shift")
+    (Int(stop.site), stop.amount, Int(times.arrive), Int(times.leave))
+  })
+}
+
+test "with a shift, each stop has its times" {
+  today = timed(day(0, 100, [(1, 50), (3, -20), (2, -20)]), shift(100), [(1, 30, 40)])
+  plan = Plan.serving(today, [0, 1, 2])
+  expect timetable(plan) == [(0, 50, 2, 12), (1, -20, 16, 40), (2, -20, 42, 52)]
+  expect plan.back_at() == 56
+}
+
+test "a kiosk where no cash changes hands takes no time" {
+  plan = Plan.serving(timed(day(0, 100, [(5, -20), (1, 50)]), shift(100), [(0, 50, 90)]), [0, 1])
+  expect timetable(plan) == [(1, 50, 2, 12)] and plan.back_at() == 14
+}
+
+test "a stop is refused one minute past closing or the shift's end, and allowed at it" {
+  today = day(0, 100, [(1, 50)])
+  expect Plan.new(timed(today, shift(14), [(0, 0, 12)])).refusal(0, 1) is none
+  expect Plan.new(timed(today, shift(14), [(0, 0, 11)])).refusal(0, 1) == :no_time
+  expect Plan.new(timed(today, shift(13), [(0, 0, 12)])).refusal(0, 1) == :no_time
+}
+
+test "trimming goes on past a kiosk that doesn't fit, and works the amounts out afresh" {
+  whole = Plan.serving(day(0, 100, [(8, 90), (1, 70), (2, -100), (3, 5), (1, 9)]), [0, 1, 2, 3])
+  expect whole.taken == [90, 10, -100, 5, 0] and whole.back_at() is none
+  expect timetable(whole.trimmed(shift(40))) == [(1, 70, 2, 12), (2, -70, 14, 24)]
+  expect whole.trimmed(shift(1440)).taken == whole.taken
+}
+
+test "if nothing fits, the courier is back at the starting time" {
+  late = Shift { ..shift(600), hours: shifts.Hours { start: 590, end: 600 } }
+  plan = Plan.serving(day(0, 100, [(1, 50)]), [0]).trimmed(late)
+  expect plan.stops.is_empty() and plan.back_at() == 590
 }

@@ -2,6 +2,7 @@
 import ./days { Courier, Day, Site }
 import ./kiosks { Kiosk, Shillings, Trade }
 import ./places { Place }
+import ./shifts { Hours, Shift, Time }
 
 pub const reserve = 1000
 
@@ -33,4 +34,16 @@ pub fn kiosk_at(place: Place, above_reserve: Int, history: [Trade] = []) -> Kios
 pub fn day(starting_cash: Shillings, limit: Shillings, kiosks: [(Int, Int)]) -> Frozen<Day> {
   sites = kiosks.map(((east, surplus)) => Site { kiosk: kiosk(east, surplus), estimate: surplus })
   Frozen.of(Day { courier: courier(starting_cash, limit), sites })
+}
+
+// It starts at midnight. A step takes two minutes, two take four, and so on up to eight steps.
+pub fn shift(end: Time, stop_minutes: Int = 10) -> Shift {
+  Shift { hours: Hours { start: 0, end }, speed: 35, stop_minutes }
+}
+
+// The same day with a shift, and with hours for some kiosks, given as (site, opens, closes).
+pub fn timed(today: Day, shift: Shift, hours: [(Size, Time, Time)] = []) -> Frozen<Day> {
+  var sites = copy today.sites
+  for (site, start, end) in hours { sites[site].kiosk.hours = Hours { start, end } }
+  Frozen.of(Day { courier: today.courier, sites, shift })
 }
