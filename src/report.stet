@@ -1,29 +1,50 @@
 // The text that the command prints.
 import unicode
 import ./plans { Plan }
+import ./shifts { Time, time_text }
+
+// Cells for the columns that are only there with a shift.
+fn if_timed(plan: Plan, take cells: List<Text>) -> List<Text> {
+  if plan.day.shift is none { [] } else { cells }
+}
+
+fn time_cell(time: Time?) -> Text {
+  if time is some(known) { time_text(known) } else { "" }
+}
+
+fn time_cells(plan: Plan, arrive: Time?, leave: Time?) -> List<Text> {
+  if_timed(plan, [time_cell(arrive), time_cell(leave)])
+}
 
 // A plan's stops, and then its account of the cash.
 fn route(title: Str, plan: Plan) -> Text {
   start = plan.day.courier.starting_cash
   var rows: List<List<Text>> = [
-    ["Stop", "Kiosk", "Collect", "Deliver", "Carrying"],
-    ["", "Leave depot", "", "", start.with_commas()],
+    ["Stop", "Kiosk"] + if_timed(plan, ["Arrive", "Leave"]) + ["Collect", "Deliver", "Carrying"],
+    ["", "Leave depot"]
+      + time_cells(plan, none, plan.day.shift?.hours.start)
+      + ["", "", start.with_commas()],
   ]
 
   for at, stop in plan.stops {
-    rows.push([
-      "{at + 1}",
-      plan.day.sites[stop.site].kiosk.name,
-      if stop.amount > 0 { stop.amount.with_commas() } else { "" },
-      if stop.amount < 0 { (-stop.amount).with_commas() } else { "" },
-      stop.cash.with_commas(),
-    ])
+    name = plan.day.sites[stop.site].kiosk.name
+    rows.push(
+      ["{at + 1}", name] + time_cells(plan, stop.times?.arrive, stop.times?.leave) + [
+        if stop.amount > 0 { stop.amount.with_commas() } else { "" },
+        if stop.amount < 0 { (-stop.amount).with_commas() } else { "" },
+        stop.cash.with_commas(),
+      ]
+    )
   }
 
-  rows.push(["", "Back at depot", "", "", plan.returned.with_commas()])
+  rows.push(
+    ["", "Back at depot"]
+      + time_cells(plan, plan.back_at(), none)
+      + ["", "", plan.returned.with_commas()]
+  )
 
   "{title} (amounts in KSh)\n"
-    + unicode.format_table(rows, [:right, :left, :right, :right, :right])
+    + unicode.format_table(rows, [:right, :left, :right, :right, :right, :right, :right])
     + "{start.with_commas()} at the start + {plan.collected.with_commas()} collected"
     + " - {plan.delivered.with_commas()} delivered = {plan.returned.with_commas()} returned\n"
 }
@@ -38,24 +59,29 @@ pub fn of_plans(old_plan: Plan, new_plan: Plan) -> Text {
 }
 
 fn still_short(plan: Plan) -> Text {
-  var rows: List<List<Text>> = [["Still short after the new plan", "Unmet need"]]
+  at_depot = Plan.new(plan.day)
+  var rows: List<List<Text>> = [
+    ["Still short after the new plan", "Unmet need"] + if_timed(plan, ["Note"]),
+  ]
   for at, site in plan.day.sites {
     if plan.unmet_at(at) > 0 {
-      rows.push([site.kiosk.name, plan.unmet_at(at).with_commas()])
+      note = if at_depot.can_reach(at) { "" } else { "out of reach" }
+      rows.push([site.kiosk.name, plan.unmet_at(at).with_commas()] + if_timed(plan, [note]))
     }
   }
 
-  unicode.format_table(rows, [:left, :right])
+  unicode.format_table(rows, [:left, :right, :left])
 }
 
 fn comparison(old_plan: Plan, new_plan: Plan) -> Text {
   rows: List<List<Text>> = [
-    ["", "Stops", "Distance (km)", "Unmet need", "Spare cash left", "Lowest cash", "Highest cash"],
+    ["", "Stops", "Distance (km)", "Unmet need", "Spare cash left", "Lowest cash", "Highest cash"]
+      + if_timed(new_plan, ["Back at"]),
     summary("Old plan", old_plan),
     summary("New plan", new_plan),
   ]
 
-  unicode.format_table(rows, [:left, :right, :right, :right, :right, :right, :right])
+  unicode.format_table(rows, [:left, :right, :right, :right, :right, :right, :right, :right])
 }
 
 fn summary(title: Str, plan: Plan) -> List<Text> {
@@ -72,7 +98,7 @@ fn summary(title: Str, plan: Plan) -> List<Text> {
     plan.uncollected().with_commas(),
     lowest.with_commas(),
     highest.with_commas(),
-  ]
+  ] + if_timed(plan, [time_cell(plan.back_at())])
 }
 
 // To the nearest tenth, with a half rounded up. A float would round some halves down.
