@@ -1,4 +1,5 @@
 // cashrun KIOSKS --depot LAT,LON --limit KSH [--start KSH] [--radius KM]
+//   [--shift HH:MM-HH:MM [--speed KMH] [--stop-minutes N]]
 //
 // Plans a courier's run between mobile money kiosks.
 import cli
@@ -8,8 +9,10 @@ import ./days { Courier }
 import ./kiosks { Kiosk, Shillings }
 import ./legacy
 import ./places { Place, Radius }
+import ./plans { Plan }
 import ./report
 import ./search
+import ./shifts { Hours, Shift, Speed, StopMinutes }
 
 // Plans a run that collects spare cash from some kiosks and supplies others.
 data Options {
@@ -19,14 +22,28 @@ data Options {
   limit: Shillings,      // the most that the courier is insured to carry
   start: Shillings = 0,  // the cash that the courier starts with
   radius: Radius = 100,  // refuse the file if a kiosk is further than this from the depot
-} where start <= limit, "--start is above --limit"
+  // when the courier leaves the depot and must be back; the columns opens and closes are then used
+  shift: Hours?,
+  speed: Speed?,               // how fast the courier drives on a shift (20 by default)
+  stop_minutes: StopMinutes?,  // how long each stop takes on a shift (10 by default)
+}
+  where start <= limit, "--start is above --limit",
+    speed is none or shift is not none, "--speed needs --shift",
+    stop_minutes is none or shift is not none, "--stop-minutes needs --shift"
 
 Options is cli.Cli {
   kiosks as "KIOSKS",
   depot as "--depot LAT,LON",
   limit as "--limit KSH",
   start as "--start KSH",
-  radius as "--radius KM"
+  radius as "--radius KM",
+  shift as "--shift HH:MM-HH:MM",
+  speed as "--speed KMH",
+  stop_minutes as "--stop-minutes N"
+}
+
+fn Options.courier_shift(self) -> Shift? {
+  Shift { hours: try @shift, speed: @speed else 20, stop_minutes: @stop_minutes else 10 }
 }
 
 // The plans are made with the limit, the starting cash and the depot on the command line, and for
@@ -39,9 +56,31 @@ claim before legacy.old_plan(planned, courier) {
   } and any kiosks.parse returned parsed { identical(planned, parsed) }
 }
 
-// The report is given the old planner's plan and the search's, in that order.
+// The report is given the old planner's plan, trimmed if there's a shift, and then the search's.
 claim before search.improve(start) {
-  any legacy.old_plan returned plan { identical(start, plan) }
+  any legacy.old_plan returned plan {
+    if start.day.shift is none {
+      identical(start, plan)
+    } else {
+      any Plan.trimmed(whole, _) returned trimmed {
+        identical(whole, plan) and identical(start, trimmed)
+      }
+    }
+  }
+}
+
+// Both plans keep to the command line's shift, and have none if it gives none.
+claim before report.of_plans(old_plan, new_plan) {
+  any cli.read<Options>(_, _, _, _, _) returned options {
+    old_plan.day.shift == options.courier_shift() and new_plan.day.shift == options.courier_shift()
+  }
+}
+
+// The kiosks' hours are read just when there's a shift.
+claim before kiosks.parse(_, uses_hours) {
+  any cli.read<Options>(_, _, _, _, _) returned options {
+    uses_hours == (options.shift is not none)
+  }
 }
 
 claim before report.of_plans(old_plan, new_plan) {
@@ -72,20 +111,26 @@ claim before io.write_stdout(output) {
 
 data Failure { exit_code: u8, message: Text }
 
-fn read_kiosks(file: cli.File) -> List<Kiosk> {
+fn read_kiosks(file: cli.File, uses_hours: Bool) -> List<Kiosk> {
   text = io.read_text(file.path()) catch e { fail Failure { exit_code: 2, message: e.unquoted() } }
-  kiosks.parse(text) catch e { fail Failure { exit_code: 2, message: "{file}: {e}" } }
+  kiosks.parse(text, uses_hours) catch e { fail Failure { exit_code: 2, message: "{file}: {e}" } }
 }
 
 fn run(options: Options) {
   courier = Courier { depot: options.depot, starting_cash: options.start, limit: options.limit }
-  all_kiosks = read_kiosks(options.kiosks)
+  all_kiosks = read_kiosks(options.kiosks, uses_hours: options.shift is not none)
   kiosks.refuse_beyond(all_kiosks, options.depot, options.radius) catch e {
     fail Failure { exit_code: 2, message: "{options.kiosks}: {e}" }
   }
 
-  old_plan = legacy.old_plan(all_kiosks, courier) catch e {
+  whole_run = legacy.old_plan(all_kiosks, courier) catch e {
     fail Failure { exit_code: 1, message: "{e}" }
+  }
+
+  old_plan = if options.courier_shift() is some(shift) {
+    whole_run.trimmed(shift)
+  } else {
+    whole_run
   }
 
   io.write_stdout(report.of_plans(old_plan, search.improve(old_plan))) catch e {

@@ -238,3 +238,129 @@ test "a slip in the depot is refused too" with scenarios {
     expect run_command("k.csv --depot 1.2864,36.8172 --limit 250000") == too_far(2, "284.259")
   })
 }
+
+fn run_on(sheet: Str, options: Str) -> CommandResult {
+  scenarios.write_file("k.csv", sheet)
+  run_command("k.csv --depot -1.2864,36.8172 {options}")
+}
+
+fn expect_plans(sheet: Str, options: Str, expected: Str) {
+  with_tool(() => {
+    expect run_on(sheet, options) == CommandResult { stdout: expected }
+  })
+}
+
+test "a stop may end exactly at closing, and the run exactly at the shift's end" with scenarios {
+  sheet = """
+    name,latitude,longitude,cash,reserve,deposits,withdrawals,opens,closes
+    Gikomba,-1.2833,36.8389,100000,30000,,,,
+    Mathare,-1.261,36.858,30000,30000,20000,65000,,14:23
+    """
+
+  expected = """
+    New plan (amounts in KSh)
+    Stop  Kiosk          Arrive  Leave  Collect  Deliver  Carrying
+          Leave depot            13:45                       5,000
+       1  Gikomba         13:55  14:02   70,000             75,000
+       2  Mathare         14:16  14:23            45,000    30,000
+          Back at depot   14:45                             30,000
+    5,000 at the start + 70,000 collected - 45,000 delivered = 30,000 returned
+
+    Old plan (amounts in KSh)
+    Stop  Kiosk          Arrive  Leave  Collect  Deliver  Carrying
+          Leave depot            13:45                       5,000
+       1  Gikomba         13:55  14:02   70,000             75,000
+       2  Mathare         14:16  14:23            45,000    30,000
+          Back at depot   14:45                             30,000
+    5,000 at the start + 70,000 collected - 45,000 delivered = 30,000 returned
+
+              Stops  Distance (km)  Unmet need  Spare cash left  Lowest cash  Highest cash  Back at
+    Old plan      2           11.0           0                0        5,000        75,000    14:45
+    New plan      2           11.0           0                0        5,000        75,000    14:45
+
+    """
+
+  expect_plans(
+    sheet,
+    "--limit 100000 --start 5000 --shift 13:45-14:45 --speed 15 --stop-minutes 7",
+    expected,
+  )
+}
+
+test "without a shift, opens and closes are unused columns" with scenarios {
+  sheet = """
+    name,latitude,longitude,cash,reserve,deposits,withdrawals,opens,closes,opens
+    Westlands,-1.2676,36.8108,120000,30000,,,dawn,25:00,
+    Kangemi,-1.265,36.748,30000,30000,20000,60000,18:00,08:00,Mondays
+    """
+
+  expected = """
+    New plan (amounts in KSh)
+    Stop  Kiosk          Collect  Deliver  Carrying
+          Leave depot                             0
+       1  Westlands       90,000             90,000
+       2  Kangemi                  40,000    50,000
+          Back at depot                      50,000
+    0 at the start + 90,000 collected - 40,000 delivered = 50,000 returned
+
+    Old plan (amounts in KSh)
+    Stop  Kiosk          Collect  Deliver  Carrying
+          Leave depot                             0
+       1  Westlands       90,000             90,000
+       2  Kangemi                  40,000    50,000
+          Back at depot                      50,000
+    0 at the start + 90,000 collected - 40,000 delivered = 50,000 returned
+
+              Stops  Distance (km)  Unmet need  Spare cash left  Lowest cash  Highest cash
+    Old plan      2           17.2           0                0            0        90,000
+    New plan      2           17.2           0                0            0        90,000
+
+    """
+
+  expect_plans(sheet, "--limit 200000 --start 0", expected)
+}
+
+test "a kiosk that closes before it opens is refused with its line" with scenarios {
+  sheet = """
+    name,latitude,longitude,cash,reserve,deposits,withdrawals,opens,closes
+    Westlands,-1.2676,36.8108,120000,30000,,,08:00,24:00
+    Kangemi,-1.265,36.748,30000,30000,20000,60000,18:00,08:00
+    """
+
+  with_tool(() => {
+    expect run_on(sheet, "--limit 200000 --start 0 --shift 08:00-17:00")
+      == refused("k.csv: line 3: the kiosk must close later than it opens")
+  })
+}
+
+test "a bad shift, speed or length of stop is refused" with scenarios {
+  (options, message) = each(
+    ("--speed 20", "--speed needs --shift"),
+    ("--stop-minutes 10", "--stop-minutes needs --shift"),
+    ("--shift 17:00-08:00", "a time and a later one"),
+    ("--shift 8:00-08:00", "a time and a later one"),
+    ("--shift 8:00-24:01", "a time and a later one"),
+    ("--shift 8-17", "a time and a later one"),
+    ("--shift 8:00-17:00 --speed 0", "--speed"),
+    ("--shift 8:00-17:00 --speed 201", "--speed"),
+    ("--shift 8:00-17:00 --speed 20.5", "--speed"),
+    ("--shift 8:00-17:00 --stop-minutes -1", "--stop-minutes"),
+    ("--shift 8:00-17:00 --stop-minutes 241", "--stop-minutes"),
+  )
+
+  with_tool(() => {
+    result = run_from_nairobi(two_kiosks, options)
+    expect result.exit_code == 2 and result.stdout == "" and result.stderr.contains(message)
+  })
+}
+
+test "the least and greatest speeds and stops are accepted" with scenarios {
+  // The legs are 1,850, 5,559 and 4,004 metres.
+  (options, back) =
+    each(("--speed 200 --stop-minutes 0", "00:05"), ("--speed 1 --stop-minutes 240", "19:26"))
+
+  with_tool(() => {
+    expect run_from_nairobi(two_kiosks, "--shift 0:00-24:00 {options}").stdout
+      .ends_with(" {back}\n")
+  })
+}
