@@ -1,8 +1,9 @@
 // Small inputs for the tests. Unless a test gives a place, it's on the equator.
+import random
 import ./days { Courier, Day, Site }
 import ./kiosks { Kiosk, Shillings, Trade }
 import ./places { Place }
-import ./shifts { Hours, Shift, Time }
+import ./shifts { Hours, Shift, Time, all_day }
 
 pub const reserve = 1000
 
@@ -46,4 +47,33 @@ pub fn timed(today: Day, shift: Shift, hours: [(Size, Time, Time)] = []) -> Froz
   var sites = copy today.sites
   for (site, start, end) in hours { sites[site].kiosk.hours = Hours { start, end } }
   Frozen.of(Day { courier: today.courier, sites, shift })
+}
+
+// Kiosks in a town 20 km wide, with a shift that's seldom long enough for them all. About half have
+// short hours. `most` is the largest surplus or shortage.
+pub fn busy_day(count: Size, most: Int, seed: u64) -> Frozen<Day> {
+  var rng = random.new(seed)
+  sites = List.filled_by(count, _ => {
+    surplus = rng.between(-most, most)
+    place = Place { latitude: rng.float() / 5.0 - 0.1, longitude: rng.float() / 5.0 - 0.1 }
+    start = rng.between(420, 660)
+    hours = if rng.chance(0.5) {
+      Hours { start, end: start + rng.between(1, 180) }
+    } else {
+      all_day
+    }
+
+    Site { kiosk: Kiosk { ..kiosk_at(place, surplus), hours }, estimate: surplus }
+  })
+
+  limit = rng.between(most / 2, most * 5 / 2)
+  Frozen.of(Day {
+    courier: courier(rng.between(0, limit), limit),
+    sites,
+    shift: Shift {
+      hours: Hours { start: 480, end: rng.between(540, 780) },
+      speed: rng.between(15, 50),
+      stop_minutes: max(rng.between(-5, 20), 0),
+    },
+  })
 }
