@@ -364,3 +364,155 @@ test "the least and greatest speeds and stops are accepted" with scenarios {
       .ends_with(" {back}\n")
   })
 }
+
+test "small kiosks nearby are given up for a large pair further off" with scenarios {
+  sheet = """
+    name,latitude,longitude,cash,reserve,deposits,withdrawals
+    Ngara,-1.2745,36.8235,38000,30000,,
+    Westlands,-1.2676,36.8108,24000,30000,,
+    Gikomba,-1.2833,36.8389,180000,30000,,
+    Kayole,-1.276,36.915,30000,30000,20000,140000
+    Kibera,-1.3133,36.7878,5000,30000,,
+    """
+
+  expected = """
+    New plan (amounts in KSh)
+    Stop  Kiosk          Arrive  Leave  Collect  Deliver  Carrying
+          Leave depot            08:00                           0
+       1  Gikomba         08:08  08:18  150,000            150,000
+       2  Kayole          08:44  08:54           120,000    30,000
+          Back at depot   09:27                             30,000
+    0 at the start + 150,000 collected - 120,000 delivered = 30,000 returned
+
+    Still short after the new plan  Unmet need  Note
+    Westlands                            6,000
+    Kibera                              25,000
+
+    Old plan (amounts in KSh)
+    Stop  Kiosk          Arrive  Leave  Collect  Deliver  Carrying
+          Leave depot            08:00                           0
+       1  Ngara           08:05  08:15    8,000              8,000
+       2  Westlands       08:20  08:30             6,000     2,000
+       3  Gikomba         08:41  08:51  150,000            152,000
+          Back at depot   08:59                            152,000
+    0 at the start + 158,000 collected - 6,000 delivered = 152,000 returned
+
+              Stops  Distance (km)  Unmet need  Spare cash left  Lowest cash  Highest cash  Back at
+    Old plan      3            9.1     145,000                0            0       152,000    08:59
+    New plan      2           21.9      31,000            8,000            0       150,000    09:27
+
+    """
+
+  expect_plans(sheet, "--limit 200000 --start 0 --shift 08:00-09:30", expected)
+}
+
+test "the new plan gets to a kiosk before it closes, and waits for another to open" with scenarios {
+  sheet = """
+    name,latitude,longitude,cash,reserve,deposits,withdrawals,Opens, CLOSES
+    Westlands,-1.2676,36.8108,120000,30000,,,7:00,
+    Kangemi,-1.265,36.748,30000,30000,20000,60000,,09:00
+    Kibera,-1.3133,36.7878,30000,30000,20000,70000,9:30,18:00
+    """
+
+  expected = """
+    New plan (amounts in KSh)
+    Stop  Kiosk          Arrive  Leave  Collect  Deliver  Carrying
+          Leave depot            08:00                           0
+       1  Westlands       08:07  08:17   90,000             90,000
+       2  Kangemi         08:38  08:48            40,000    50,000
+       3  Kibera          09:09  09:40            50,000         0
+          Back at depot   09:54                                  0
+    0 at the start + 90,000 collected - 90,000 delivered = 0 returned
+
+    Old plan (amounts in KSh)
+    Stop  Kiosk          Arrive  Leave  Collect  Deliver  Carrying
+          Leave depot            08:00                           0
+       1  Westlands       08:07  08:17   90,000             90,000
+       2  Kibera          08:35  09:40            50,000    40,000
+          Back at depot   09:54                             40,000
+    0 at the start + 90,000 collected - 50,000 delivered = 40,000 returned
+
+              Stops  Distance (km)  Unmet need  Spare cash left  Lowest cash  Highest cash  Back at
+    Old plan      2           12.3      40,000                0            0        90,000    09:54
+    New plan      3           20.6           0                0            0        90,000    09:54
+
+    """
+
+  expect_plans(sheet, "--limit 200000 --start 0 --shift 08:00-17:00", expected)
+}
+
+test "with a minute less in the shift, only one kiosk fits" with scenarios {
+  sheet = """
+    name,latitude,longitude,cash,reserve,deposits,withdrawals,opens,closes
+    Gikomba,-1.2833,36.8389,100000,30000,,,,
+    Mathare,-1.261,36.858,30000,30000,20000,65000,,14:23
+    """
+
+  expected = """
+    New plan (amounts in KSh)
+    Stop  Kiosk          Arrive  Leave  Collect  Deliver  Carrying
+          Leave depot            13:45                       5,000
+       1  Mathare         14:07  14:14             5,000         0
+          Back at depot   14:36                                  0
+    5,000 at the start + 0 collected - 5,000 delivered = 0 returned
+
+    Still short after the new plan  Unmet need  Note
+    Mathare                             40,000
+
+    Old plan (amounts in KSh)
+    Stop  Kiosk          Arrive  Leave  Collect  Deliver  Carrying
+          Leave depot            13:45                       5,000
+       1  Gikomba         13:55  14:02   70,000             75,000
+          Back at depot   14:12                             75,000
+    5,000 at the start + 70,000 collected - 0 delivered = 75,000 returned
+
+              Stops  Distance (km)  Unmet need  Spare cash left  Lowest cash  Highest cash  Back at
+    Old plan      1            4.9      45,000                0        5,000        75,000    14:12
+    New plan      1           10.7      40,000           70,000            0         5,000    14:36
+
+    """
+
+  expect_plans(
+    sheet,
+    "--limit 100000 --start 5000 --shift 13:45-14:44 --speed 15 --stop-minutes 7",
+    expected,
+  )
+}
+
+test "a kiosk that's out of reach is noted, and its need is still unmet" with scenarios {
+  sheet = """
+    name,latitude,longitude,cash,reserve,deposits,withdrawals,opens,closes
+    Westlands,-1.2676,36.8108,110000,30000,,,06:00,08:15
+    Kangemi,-1.265,36.748,30000,30000,20000,70000,,
+    Kibera,-1.3133,36.7878,10000,30000,,,,
+    Githurai,-1.203,36.913,30000,30000,20000,55000,16:30,
+    """
+
+  expected = """
+    New plan (amounts in KSh)
+    Stop  Kiosk          Arrive  Leave  Collect  Deliver  Carrying
+          Leave depot            08:00                      10,000
+       1  Kibera          08:14  08:24            10,000         0
+          Back at depot   08:38                                  0
+    10,000 at the start + 0 collected - 10,000 delivered = 0 returned
+
+    Still short after the new plan  Unmet need  Note
+    Kangemi                             50,000
+    Kibera                              10,000
+    Githurai                            35,000  out of reach
+
+    Old plan (amounts in KSh)
+    Stop  Kiosk          Arrive  Leave  Collect  Deliver  Carrying
+          Leave depot            08:00                      10,000
+       1  Kibera          08:14  08:24            10,000         0
+          Back at depot   08:38                                  0
+    10,000 at the start + 0 collected - 10,000 delivered = 0 returned
+
+              Stops  Distance (km)  Unmet need  Spare cash left  Lowest cash  Highest cash  Back at
+    Old plan      1            8.9      95,000           80,000            0        10,000    08:38
+    New plan      1            8.9      95,000           80,000            0        10,000    08:38
+
+    """
+
+  expect_plans(sheet, "--limit 100000 --start 10000 --shift 08:00-17:00", expected)
+}

@@ -1,6 +1,8 @@
 // Looks for a better order than the old planner's.
 import random
+import ./fitting
 import ./plans { Plan, is_better, moved_cash_is_not_left }
+import ./shifts { Shift }
 import ./stretches { Network, Score }
 import ./tours { Move, Tour, is_tour }
 
@@ -18,10 +20,30 @@ pub fn improve(old_plan: Plan) -> Plan {
   claim is_better(old_plan.day, result.stops, old_plan.stops) or identical(result, old_plan)
   claim result.moves_all_it_can() or identical(result, old_plan)
 
-  new_plan = Plan.serving(old_plan.day, best_route(old_plan))
+  var order = best_route(old_plan)
+  if old_plan.day.shift is some(shift) { order = best_within(shift, old_plan, order) }
+
+  new_plan = Plan.serving(old_plan.day, order)
   proof moved_cash_is_not_left(old_plan)
   proof moved_cash_is_not_left(new_plan)
   if Score.of(new_plan).beats(Score.of(old_plan)) { new_plan } else { old_plan }
+}
+
+// `long_route` ignores time, but it's hard to beat if the shift is long enough for nearly all of
+// it.
+fn best_within(shift: Shift, old_plan: Plan, long_route: [Size]) -> List<Size> {
+  claim result.all_distinct(site => site)
+    and every site in result { site < old_plan.day.sites.size }
+
+  old_route = old_plan.stops.map(stop => stop.site)
+  order = fitting.best_route(old_plan.day, shift, [old_route, copy long_route]).order
+  for at, site in order {
+    if site >= old_plan.day.sites.size or order[..at].has(site) {
+      panic("a route has only the day's kiosks, once each")
+    }
+  }
+
+  order
 }
 
 fn best_route(old_plan: Plan) -> List<Size> {

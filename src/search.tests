@@ -1,7 +1,7 @@
 import ./days { Day, Site }
 import ./kiosks { Kiosk }
 import ./places { Place }
-import ./samples { courier, day, kiosk }
+import ./samples { courier, day, kiosk, shift, timed }
 
 fn sites(plan: Plan) -> List<Size> { plan.stops.map(stop => stop.site) }
 
@@ -119,4 +119,23 @@ test "on 100 days with five kiosks, no route does better with any amounts" {
     expect (plan.unmet(), plan.uncollected(), plan.metres())
       == best_ending(today, [], surpluses, today.courier.depot, today.courier.starting_cash)
   }
+}
+
+test "a shift goes to a distant pair just when that meets more need than thirty near kiosks" {
+  (distant, expected) = each((151, 151), (149, 150))
+
+  // The near ones take 154 minutes, and the pair takes 152.
+  near = List.filled_by(30, at => (1, if at % 2 == 0 { 10 } else { -10 }))
+  today = timed(day(0, 1000, near + [(-37, -distant), (-36, distant)]), shift(154, stop_minutes: 5))
+  expect improve(Plan.new(today)).delivered == expected
+}
+
+test "with a shift, the courier stays at the depot if nothing can be done" {
+  today = each(
+    timed(day(0, 100, []), shift(60)),
+    timed(day(0, 100, [(1, 5), (2, -5)]), shift(13)),
+    timed(day(0, 100, [(1, 5), (2, -5)]), shift(60), [(0, 0, 11)]),
+    timed(day(0, 0, [(1, 5), (2, -5)]), shift(60)),
+  )
+  expect improve(Plan.new(today)).stops.is_empty()
 }
