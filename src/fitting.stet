@@ -1,17 +1,27 @@
 // Chooses which kiosks to serve in a shift, and in what order.
 //
 // Rearranging a long route can't do that, since most of its kiosks have to go. So this builds
-// routes a stop at a time, each around a pair of kiosks that's drawn by lot.
+// routes a stop at a time, each around a pair of kiosks that's drawn by lot. It then refines them,
+// by taking out a few stops and filling the time again, over and over.
 import random
-import ./days { Day }
+import ./days { Courier, Day }
 import ./plans { Plan }
 import ./routes { Detour, Route, Town }
 import ./shifts { Shift }
+import ./stretches { Score }
+
+const most_removed = 10
+
+// About how many of the kiosks that a route leaves out are tried each time that it's refilled.
+const sample_size = 20
 
 type Search {
   town: Town,
   useful: List<Size>,  // the kiosks that are within reach, and where cash could change hands
   amounts: List<Int>,  // for each site, the most that one stop could move. A delivery is negative.
+  total_need: Int,     // of the useful kiosks, as far as one stop each could meet it
+  total_spare: Int,
+  courier: Courier,
   rng: random.Rng,
   work: Int = 0,  // about how many gaps have been looked at, which stands in for a clock
 }
@@ -23,8 +33,17 @@ pub fn best_route(day: Frozen<Day>, shift: Shift, given: [List<Size>]) -> Route 
   for order in given { keep_better(edit best, Route.new(search.town, order)) }
   if search.useful.is_empty() { return best }
 
-  keep_better(edit best, search.fresh_route(work_allowed(search.useful.size)))
-  best
+  // Half of the work goes to many short tries, and the rest to the best of them.
+  work = work_allowed(search.useful.size)
+  best = search.refined(best, :need, work / 32)
+  while search.work < work / 2 {
+    fresh = search.fresh_route(work / 256)
+    keep_better(edit best, search.refined(fresh, :need, work / 32))
+  }
+
+  best = search.refined(best, :need, work / 4)
+  best = search.refined(best, :spare_cash, work / 8)
+  search.refined(best, :distance, work / 8)
 }
 
 // The seed is fixed, so the same input always gives the same plan.
@@ -37,12 +56,20 @@ fn Search.new(day: Frozen<Day>, shift: Shift) -> Search {
     if amount != 0 and at_depot.can_reach(site) { useful.push(site) }
   }
 
-  Search { town: Town.new(day, shift), useful, amounts, rng: random.new(1) }
+  Search {
+    town: Town.new(day, shift),
+    total_need: useful.sum(site => max(-amounts[site], 0)),
+    total_spare: useful.sum(site => max(amounts[site], 0)),
+    useful,
+    amounts,
+    courier: day.courier,
+    rng: random.new(1),
+  }
 }
 
-// This is about two seconds for a hundred kiosks, and five for a thousand.
+// This takes a second or two for a hundred kiosks, and five to ten for a thousand.
 fn work_allowed(kiosks: Size) -> Int {
-  min(30_000 * kiosks * kiosks, 200_000_000 + 500_000 * kiosks)
+  min(30_000 * kiosks * kiosks, 100_000_000 + 400_000 * kiosks)
 }
 
 fn keep_better(edit best: Route, take other: Route) {
@@ -115,4 +142,87 @@ fn Search.filled(edit self, take start: Route, take candidates: List<Size>) -> R
     fitting.retain(site => site != chosen)
     waiting = fitting
   }
+}
+
+// The part of a route's score that's being worked on. The earlier parts may not get worse
+// meanwhile.
+type Aim = need | spare_cash | distance
+
+// Moves on from an aim for as long as no route could do better at it.
+fn Search.open_aim(self, aim: Aim, score: Score) -> Aim {
+  start = @courier.starting_cash
+  if aim == :need and score.delivered < min(@total_need, start + @total_spare) { return :need }
+
+  most_collected = min(@total_spare, @courier.limit - start + score.delivered)
+  if aim != :distance and score.collected < most_collected { :spare_cash } else { :distance }
+}
+
+// The score, with the part that's aimed at made worse by this share of it.
+fn relaxed(score: Score, aim: Aim, share: F64) -> Score {
+  match aim {
+    :need => Score { ..score, delivered: score.delivered - share_of(score.delivered, share) }
+    :spare_cash => Score { ..score, collected: score.collected - share_of(score.collected, share) }
+    :distance => Score { ..score, metres: score.metres + share_of(score.metres, share) }
+  }
+}
+
+fn share_of(total: Int, share: F64) -> Int {
+  (F64(total) * share).ceil().to_int() else panic("a share of a score is a finite number")
+}
+
+// Simulated annealing. A route that's worse by a part of one stop's share is taken too, to get away
+// from one that no small change improves. That part shrinks to nothing as the work runs out.
+fn Search.refined(edit self, start: Route, aim: Aim, work: Int) -> Route {
+  var best = copy start, current = copy start
+  until = @work + work
+  while @work < until {
+    heat = 0.3 * F64(until - @work) / F64(work) / F64(current.order.size + 1)
+    bar = relaxed(current.score, @open_aim(aim, best.score), heat * -(1.0 - @rng.float()).ln())
+    next = @rebuilt(current)
+    if next.score.beats(best.score) { best = next }
+    if not bar.beats(next.score) { current = next }
+  }
+
+  best
+}
+
+// Disturbs the route, and fills it again from most of the kiosks that it lost and some others.
+fn Search.rebuilt(edit self, route: Route) -> Route {
+  order = @disturbed(route.order)
+  start = Route.new(@town, order, keeps_idle: true)
+  var chances =
+    List.filled(@town.depot, min(F64(sample_size) / F64(@useful.size - route.order.size + 1), 0.9))
+  for site in route.order { chances[site] = 0.9 }
+  for site in start.order { chances[site] = 0.0 }
+
+  var candidates = List<Size>()
+  for site in @useful {
+    if @rng.chance(chances[site]) { candidates.push(site) }
+  }
+
+  @work += 100 + @useful.size
+  @filled(start, candidates)
+}
+
+fn Search.disturbed(edit self, stops: [Size]) -> List<Size> {
+  var order = copy stops
+  count = @rng.between(0, min(order.size, most_removed))
+  if @rng.chance(0.4) {
+    for _ in 0..count { _ = order.remove(@rng.below(order.size)) }
+  } else {
+    from = @rng.between(0, order.size - count)
+    order.remove_range(from, from + count)
+    if @rng.chance(0.3) {
+      to = @rng.between(0, order.size)
+      order[min(from, to)..max(from, to)].reverse()
+    }
+  }
+
+  // A kiosk that's never the best next one may still be part of the best route.
+  forced = @useful[@rng.below(@useful.size)]
+  if @rng.chance(0.2) and not order.has(forced) {
+    order.insert(@rng.between(0, order.size), forced)
+  }
+
+  order
 }

@@ -20,8 +20,11 @@ pub fn improve(old_plan: Plan) -> Plan {
   claim is_better(old_plan.day, result.stops, old_plan.stops) or identical(result, old_plan)
   claim result.moves_all_it_can() or identical(result, old_plan)
 
-  var order = best_route(old_plan)
-  if old_plan.day.shift is some(shift) { order = best_within(shift, old_plan, order) }
+  order = if old_plan.day.shift is some(shift) {
+    best_within(shift, old_plan)
+  } else {
+    best_route(old_plan)
+  }
 
   new_plan = Plan.serving(old_plan.day, order)
   proof moved_cash_is_not_left(old_plan)
@@ -29,14 +32,20 @@ pub fn improve(old_plan: Plan) -> Plan {
   if Score.of(new_plan).beats(Score.of(old_plan)) { new_plan } else { old_plan }
 }
 
-// `long_route` ignores time, but it's hard to beat if the shift is long enough for nearly all of
-// it.
-fn best_within(shift: Shift, old_plan: Plan, long_route: [Size]) -> List<Size> {
+fn best_within(shift: Shift, old_plan: Plan) -> List<Size> {
   claim result.all_distinct(site => site)
     and every site in result { site < old_plan.day.sites.size }
 
-  old_route = old_plan.stops.map(stop => stop.site)
-  order = fitting.best_route(old_plan.day, shift, [old_route, copy long_route]).order
+  var given: List<List<Size>> = [old_plan.stops.map(stop => stop.site)]
+
+  // The route that ignores time is hard to beat if most of it fits, and not worth finding
+  // otherwise.
+  visits = old_plan.day.sites.count(site => site.full_amount() != 0)
+  if visits * shift.stop_minutes <= 2 * (shift.hours.end - shift.hours.start) {
+    given.push(best_route(old_plan))
+  }
+
+  order = fitting.best_route(old_plan.day, shift, given).order
   for at, site in order {
     if site >= old_plan.day.sites.size or order[..at].has(site) {
       panic("a route has only the day's kiosks, once each")

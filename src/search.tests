@@ -1,7 +1,7 @@
 import ./days { Day, Site }
 import ./kiosks { Kiosk }
 import ./places { Place }
-import ./samples { courier, day, kiosk, shift, timed }
+import ./samples { busy_day, courier, day, kiosk, shift, timed }
 
 fn sites(plan: Plan) -> List<Size> { plan.stops.map(stop => stop.site) }
 
@@ -138,4 +138,89 @@ test "with a shift, the courier stays at the depot if nothing can be done" {
     timed(day(0, 0, [(1, 5), (2, -5)]), shift(60)),
   )
   expect improve(Plan.new(today)).stops.is_empty()
+}
+
+// How far a courier has got. `left` has each kiosk's surplus or shortage.
+data Progress { visited: List<Int>, left: List<Int>, here: Place, now: Int, cash: Int, metres: Int }
+
+fn minutes_between(from: Place, to: Place, shift: Shift) -> Int {
+  (60 * Int(from.metres_to(to)) + 1000 * shift.speed - 1) / (1000 * shift.speed)
+}
+
+// Tries every route by the ticket's clock, and uses none of Plan, Route or Shift's methods. Each
+// stop moves all that it can, or else every amount. It returns the least unmet need, spare cash
+// left and distance, of the routes that are back in time.
+fn best_in_time(today: Day, shift: Shift, so_far: Progress, tries_less: Bool) -> (Int, Int, Int)? {
+  var endings = List<(Int, Int, Int)>()
+  if so_far.now + minutes_between(so_far.here, today.courier.depot, shift) <= shift.hours.end {
+    endings.push(
+      (
+        so_far.left.sum(surplus => max(-surplus, 0)),
+        so_far.left.sum(surplus => max(surplus, 0)),
+        so_far.metres + so_far.here.metres_to(today.courier.depot),
+      )
+    )
+  }
+
+  for at, site in today.sites {
+    arrive = so_far.now + minutes_between(so_far.here, site.kiosk.place, shift)
+    leave = max(arrive, site.kiosk.hours.start) + shift.stop_minutes
+    if so_far.visited.has(at) or leave > min(site.kiosk.hours.end, shift.hours.end) { continue }
+
+    most = Int(site.estimate).clamp(-so_far.cash, today.courier.limit - so_far.cash)
+    for size in (if tries_less { 1 } else { max(most.abs(), 1) })..=most.abs() {
+      var next = Progress {
+        visited: so_far.visited + [at],
+        left: so_far.left,
+        here: site.kiosk.place,
+        now: leave,
+        cash: so_far.cash + most.sign() * size,
+        metres: so_far.metres + so_far.here.metres_to(site.kiosk.place),
+      }
+
+      next.left[at] -= most.sign() * size
+      if best_in_time(today, shift, next, tries_less) is some(ending) { endings.push(ending) }
+    }
+  }
+
+  endings.min()
+}
+
+fn is_best_in_time(today: Frozen<Day>, tries_less: Bool) -> Bool {
+  shift = today.shift else panic("the day has a shift")
+  at_depot = Progress {
+    visited: [],
+    left: today.sites.map(site => Int(site.estimate)),
+    here: today.courier.depot,
+    now: shift.hours.start,
+    cash: today.courier.starting_cash,
+    metres: 0,
+  }
+
+  plan = improve(Plan.new(today))
+  best_in_time(today, shift, at_depot, tries_less)
+    == (plan.unmet(), plan.uncollected(), plan.metres())
+}
+
+test "on 200 days with eight kiosks and a shift, no route that fits beats the one that's found" {
+  set_time_limit(120s)
+  for seed in 0..200 {
+    expect is_best_in_time(busy_day(8, 100, u64(seed)), tries_less: false)
+  }
+}
+
+test "on 100 days with five kiosks and a shift, no route that fits does better with any amounts" {
+  set_time_limit(120s)
+  for seed in 0..100 {
+    expect is_best_in_time(busy_day(5, 4, u64(seed)), tries_less: true)
+  }
+}
+
+test "a shift that has room for everything gives no worse a plan than none" {
+  set_time_limit(120s)
+  for seed in 0..3 {
+    idle = Plan.new(scattered_day(20, 100, u64(seed)))
+    timed_plan = improve(idle.trimmed(Shift { ..shift(1440, stop_minutes: 1), speed: 200 }))
+    expect not Score.of(improve(idle)).beats(Score.of(timed_plan))
+  }
 }
