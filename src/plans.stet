@@ -251,6 +251,42 @@ pub spec fn Plan.moves_all_it_can(self) -> Bool {
   }
 }
 
+// The kiosks that a courier has stopped at, and where, when and with what cash that leaves them.
+spec data Trip { visited: List<Int>, here: Place, now: Int, cash: Int }
+
+// Goes on to a kiosk, or passes over it if the stop would finish after closing, leave too little
+// time to drive straight back, or move no cash.
+spec fn extended(trip: Trip, day: Day, shift: Shift, next: Size) -> Trip {
+  site = day.sites.get(next) else return trip
+  (place, open) = (site.kiosk.place, site.kiosk.hours)
+  arrive = trip.now + shift.minutes_to_drive(trip.here.metres_to(place))
+  leave = max(arrive, open.start) + shift.stop_minutes
+  back = leave + shift.minutes_to_drive(place.metres_to(day.courier.depot))
+  cash = min(max(trip.cash + site.full_amount(), 0), day.courier.limit)
+  if leave > open.end or back > shift.hours.end or cash == trip.cash { return trip }
+  Trip { visited: trip.visited + [next], here: place, now: leave, cash }
+}
+
+spec fn trimmed_by_hand(day: Day, shift: Shift, order: [Size]) -> Trip {
+  last = order.last() else return Trip {
+    visited: [],
+    here: day.courier.depot,
+    now: shift.hours.start,
+    cash: day.courier.starting_cash,
+  }
+
+  extended(trimmed_by_hand(day, shift, order[..order.size - 1]), day, shift, last)
+}
+
+spec fn Plan.trip(self, shift: Shift) -> Trip {
+  Trip {
+    visited: @stops.map(stop => Int(stop.site)),
+    here: place_after(@day, @stops, @stops.size),
+    now: time_after(shift, @stops, @stops.size),
+    cash: @returned,
+  }
+}
+
 // Goes to a kiosk next, and collects or delivers as much as possible. If that's nothing, or
 // there isn't time, there's no stop.
 pub fn Plan.serve(edit self, site: Size) {
@@ -259,6 +295,11 @@ pub fn Plan.serve(edit self, site: Size) {
   claim identical(@day, old @day)
   claim if (old self).moves_all_it_can() { @moves_all_it_can() }
   claim every other, amount in @taken { other == site or amount == (old @taken)[other] }
+  claim if @day.shift is some(shift) {
+    identical(@trip(shift), extended((old self).trip(shift), @day, shift, site))
+  }
+
+  claim @stops.size == old @stops.size + if @taken[site] == 0 { 0 } else { 1 }
   claim if has_time_for(@day, old @stops, @day.sites[site].kiosk) {
     (@taken[site] == @day.sites[site].full_amount()
         or @returned == 0
@@ -297,6 +338,9 @@ pub fn Plan.serving(day: Frozen<Day>, order: [Size]) -> Plan {
   proved require order.all_distinct(site => site) and every site in order { site < day.sites.size }
   claim identical(result.day, day)
   claim result.moves_all_it_can()
+  claim if day.shift is some(shift) {
+    identical(result.trip(shift), trimmed_by_hand(day, shift, order))
+  }
 
   // For this order of kiosks, no other amounts leave less need unmet, or less spare cash. With a
   // shift, that's so if no kiosk is passed over.
@@ -310,6 +354,10 @@ pub fn Plan.serving(day: Frozen<Day>, order: [Size]) -> Plan {
   for at, site in order {
     invariant every later in at..order.size { plan.taken[order[later]] == 0 }
     invariant plan.stops.size <= at
+    invariant if day.shift is some(shift) {
+      identical(plan.trip(shift), trimmed_by_hand(day, shift, order[..at]))
+    }
+
     invariant every amounts: [Int] {
       if may_move(day, order, amounts) and (day.shift is none or plan.stops.size == at) {
         moves_at_most(amounts[..at], plan.delivered, plan.collected)
@@ -335,6 +383,10 @@ pub fn Plan.serving(day: Frozen<Day>, order: [Size]) -> Plan {
 pub fn Plan.trimmed(self, shift: Shift) -> Plan {
   claim identical(result.day.courier, @day.courier) and identical(result.day.sites, @day.sites)
   claim result.day.shift == shift
+  claim identical(
+    result.trip(shift),
+    trimmed_by_hand(result.day, shift, @stops.map(stop => stop.site)),
+  )
   claim result.moves_all_it_can()
 
   Plan.serving(
