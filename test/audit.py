@@ -12,10 +12,12 @@ import re
 import subprocess
 from collections import namedtuple
 from decimal import ROUND_HALF_UP, Decimal
+from fractions import Fraction
 
 DEPOT = (-1.28, 36.82)
 
-Kiosk = namedtuple("Kiosk", "place cash reserve deposits withdrawals")
+Kiosk = namedtuple("Kiosk", "place cash reserve deposits withdrawals opens closes", defaults=(0, 1440))
+Shift = namedtuple("Shift", "start end speed stop_minutes")
 
 
 def generate(rng, count, most):
@@ -32,12 +34,30 @@ def generate(rng, count, most):
     return kiosks
 
 
+def with_hours(rng, kiosks):
+    """Gives about half of the kiosks shorter hours."""
+    for name in rng.sample(list(kiosks), len(kiosks) // 2):
+        opens = rng.randint(360, 960)
+        kiosks[name] = kiosks[name]._replace(opens=opens, closes=opens + rng.randint(1, 480))
+    return kiosks
+
+
+def clock(minutes):
+    return "%02d:%02d" % divmod(minutes, 60)
+
+
+def shift_options(shift):
+    hours = f"{clock(shift.start)}-{clock(shift.end)}"
+    return "--shift", hours, "--speed", str(shift.speed), "--stop-minutes", str(shift.stop_minutes)
+
+
 def run(kiosks, start, limit, *more_options):
     with open("kiosks.csv", "w") as file:
-        print("name,latitude,longitude,cash,reserve,deposits,withdrawals", file=file)
+        print("name,latitude,longitude,cash,reserve,deposits,withdrawals,opens,closes", file=file)
         for name, kiosk in kiosks.items():
             history = [";".join(map(str, days)) for days in (kiosk.deposits, kiosk.withdrawals)]
-            print(name, *kiosk.place, kiosk.cash, kiosk.reserve, *history, sep=",", file=file)
+            hours = clock(kiosk.opens), clock(kiosk.closes)
+            print(name, *kiosk.place, kiosk.cash, kiosk.reserve, *history, *hours, sep=",", file=file)
 
     options = ["--depot", "%s,%s" % DEPOT, "--start", str(start), "--limit", str(limit)]
     command = [os.environ["PROGRAM"], "kiosks.csv", *options, *more_options]
@@ -95,6 +115,34 @@ def nearest_first(kiosks, start, limit):
         del waiting[name]
 
 
+def drive(shift, a, b):
+    """In whole minutes."""
+    return math.ceil(Fraction(distance(a, b), 1000) / shift.speed * 60)
+
+
+def stop_times(shift, here, now, kiosk):
+    arrive = now + drive(shift, here, kiosk.place)
+    return arrive, max(arrive, kiosk.opens) + shift.stop_minutes
+
+
+def fits(shift, here, now, kiosk):
+    _, leave = stop_times(shift, here, now, kiosk)
+    return leave <= kiosk.closes and leave + drive(shift, kiosk.place, DEPOT) <= shift.end
+
+
+def trimmed(stops, kiosks, start, limit, shift):
+    """The stops that are left of a route once it's cut to the shift by hand."""
+    here, now, cash, kept = DEPOT, shift.start, start, []
+    for name, *_ in stops:
+        kiosk = kiosks[name]
+        collected, delivered = min(spare_cash(kiosk), limit - cash), min(shortage(kiosk), cash)
+        if (collected or delivered) and fits(shift, here, now, kiosk):
+            _, now = stop_times(shift, here, now, kiosk)
+            here, cash = kiosk.place, cash + collected - delivered
+            kept.append((name, collected, delivered, cash))
+    return kept
+
+
 def kilometres(metres):
     return f"{(Decimal(metres) / 1000).quantize(Decimal('0.1'), ROUND_HALF_UP):,}"
 
@@ -107,6 +155,8 @@ def read_stops(section):
     """Returns (name, collected, delivered, carried) for each stop, by where its columns end."""
     _title, header, _leaving, *rows, _back, _account = section.splitlines()
     left = header.index("Kiosk") + len("Back at depot")
+    if "Leave" in header:
+        left = header.index("Leave") + len("Leave")
     collect, deliver = (header.index(word) + len(word) for word in ("Collect", "Deliver"))
     return [
         (row.split()[1], number(row[left:collect]), number(row[collect:deliver]), number(row[deliver:]))
@@ -114,7 +164,23 @@ def read_stops(section):
     ]
 
 
-def audit_plan(kiosks, start, limit, section, summary):
+def audit_times(kiosks, shift, section):
+    """Returns the time at which the courier is back."""
+    here, now, expected = DEPOT, shift.start, [shift.start]
+    for name, *_ in read_stops(section):
+        kiosk = kiosks[name]
+        arrive, now = stop_times(shift, here, now, kiosk)
+        assert kiosk.opens <= now - shift.stop_minutes and now <= kiosk.closes, name
+        here = kiosk.place
+        expected += [arrive, now]
+
+    back = now + drive(shift, here, DEPOT)
+    assert back <= shift.end, "the courier is back late"
+    assert re.findall(r"\d+:\d+", section) == [*map(clock, expected), clock(back)], "a time is wrong"
+    return back
+
+
+def audit_plan(kiosks, start, limit, shift, section, summary):
     """Returns the plan's unmet need for each kiosk, and its rank, where lower is better."""
     stops = read_stops(section)
     assert len({name for name, *_ in stops}) == len(stops), "a kiosk is visited twice"
@@ -137,21 +203,30 @@ def audit_plan(kiosks, start, limit, section, summary):
     metres = sum(distance(a, b) for a, b in zip(places, places[1:]))
     unmet, left = sum(need.values()), sum(spare.values())
     count, km, *amounts = summary.split()[2:]
+    if shift:
+        assert amounts.pop() == clock(audit_times(kiosks, shift, section)), summary
     assert km == kilometres(metres) and number(count) == len(stops), summary
     assert list(map(number, amounts)) == [unmet, left, min(cash), max(cash)], summary
     return need, (unmet, left, metres)
 
 
-def audit(kiosks, start, limit):
-    new, *still_short, old, comparison = plans(kiosks, start, limit).split("\n\n")
+def audit(kiosks, start, limit, shift=None):
+    options = shift_options(shift) if shift else ()
+    new, *still_short, old, comparison = plans(kiosks, start, limit, *options).split("\n\n")
     _header, old_summary, new_summary = comparison.splitlines()
-    _, old_rank = audit_plan(kiosks, start, limit, old, old_summary)
-    need, new_rank = audit_plan(kiosks, start, limit, new, new_summary)
-    assert read_stops(old) == nearest_first(kiosks, start, limit), "the old plan isn't nearest first"
+    _, old_rank = audit_plan(kiosks, start, limit, shift, old, old_summary)
+    need, new_rank = audit_plan(kiosks, start, limit, shift, new, new_summary)
+    old_stops = nearest_first(kiosks, start, limit)
+    if shift:
+        old_stops = trimmed(old_stops, kiosks, start, limit, shift)
+    assert read_stops(old) == old_stops, "the old plan isn't nearest first"
     assert new_rank <= old_rank, "the new plan is worse"
 
     listed = [row.split() for section in still_short for row in section.splitlines()[1:]]
-    assert [(name, number(cell)) for name, cell in listed] == [n for n in need.items() if n[1] > 0]
+    assert [(name, number(cell)) for name, cell, *_ in listed] == [n for n in need.items() if n[1] > 0]
+    for name, _, *note in listed:
+        is_reached = not shift or fits(shift, DEPOT, shift.start, kiosks[name])
+        assert " ".join(note) == ("" if is_reached else "out of reach"), name
     return old_rank, new_rank
 
 
@@ -165,6 +240,24 @@ def audit_radius(kiosks):
     result = run(kiosks, 0, 100, "--radius", str(least - 1))
     assert (result.returncode, result.stdout) == (2, ""), "a distant kiosk was accepted"
     assert f"line {line}: this kiosk is {metres / 1000:,.3f} km" in result.stderr, result.stderr
+
+
+def audit_shifts():
+    rng = random.Random(4)
+    for most in (3, 100_000, 10**12):
+        for _ in range(10):
+            kiosks = with_hours(rng, generate(rng, rng.randint(1, 25), most))
+            limit, start = rng.randint(0, most), rng.randint(0, 900)
+            speed, stop_minutes = rng.choice((1, 7, 20, 45, 200)), rng.choice((0, 1, 10, 25, 240))
+            shift = Shift(start, rng.randint(start + 1, 1440), speed, stop_minutes)
+            audit(kiosks, rng.randint(0, limit), limit, shift)
+
+    day = Shift(8 * 60, 17 * 60, 20, 10)
+    arguments = (with_hours(rng, generate(rng, 60, 150_000)), 0, 250_000, *shift_options(day))
+    assert plans(*arguments) == plans(*arguments), "two runs with a shift differ"
+
+    old_rank, new_rank = audit(with_hours(rng, generate(rng, 1000, 150_000)), 50_000, 250_000, day)
+    assert new_rank[0] < old_rank[0], "no more need was met in a large town"
 
 
 def main():
@@ -196,6 +289,8 @@ def main():
 
     old_rank, new_rank = audit(generate(rng, 1500, 150_000), 50_000, 250_000)
     assert new_rank < old_rank, "a large route wasn't improved"
+
+    audit_shifts()
 
 
 main()
