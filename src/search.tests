@@ -224,3 +224,25 @@ test "a shift that has room for everything gives no worse a plan than none" {
     expect not Score.of(improve(idle)).beats(Score.of(timed_plan))
   }
 }
+
+test "a kiosk that's only reached in time through another keeps its place" {
+  // The legs to the middle and on from it are 1,000 metres each, but the straight one is 2,001.
+  (middle, far) =
+    (Place { latitude: 0.0, longitude: 0.008997 }, Place { latitude: 0.0, longitude: 0.017994 })
+  kiosks = [(middle, 30), (far, -10), (far, -10), (far, -10)]
+  plain = Day {
+    courier: courier(0, 100),
+    sites: kiosks.map(((place, surplus)) => Site {
+      kiosk: samples.kiosk_at(place, surplus),
+      estimate: surplus,
+    }),
+  }
+
+  today = timed(plain, Shift { ..shift(5, stop_minutes: 0), speed: 60 }, [
+    (1, 0, 2),
+    (2, 0, 2),
+    (3, 0, 2),
+  ])
+  expect not Plan.new(today).can_reach(1)
+  expect improve(Plan.new(today)).unmet() == 0
+}
