@@ -69,7 +69,7 @@ fn Search.new(day: Frozen<Day>, shift: Shift) -> Search {
 
 // This takes a second or two for a hundred kiosks, and five to ten for a thousand.
 fn work_allowed(kiosks: Size) -> Int {
-  min(30_000 * kiosks * kiosks, 100_000_000 + 400_000 * kiosks)
+  min(100_000 * kiosks * kiosks, 100_000_000 + 400_000 * kiosks)
 }
 
 fn keep_better(edit best: Route, take other: Route) {

@@ -122,6 +122,7 @@ test "on 100 days with five kiosks, no route does better with any amounts" {
 }
 
 test "a shift goes to a distant pair just when that meets more need than thirty near kiosks" {
+  set_time_limit(120s)
   (distant, expected) = each((151, 151), (149, 150))
 
   // The near ones take 154 minutes, and the pair takes 152.
