@@ -69,6 +69,12 @@ claim before search.improve(start) {
   }
 }
 
+claim before report.of_plans(old_plan, new_plan) {
+  any search.improve(start) returned found {
+    identical(old_plan, start) and identical(new_plan, found)
+  }
+}
+
 // Both plans keep to the command line's shift, and have none if it gives none.
 claim before report.of_plans(old_plan, new_plan) {
   any cli.read<Options>(_, _, _, _, _) returned options {
@@ -80,12 +86,6 @@ claim before report.of_plans(old_plan, new_plan) {
 claim before kiosks.parse(_, uses_hours) {
   any cli.read<Options>(_, _, _, _, _) returned options {
     uses_hours == (options.shift is not none)
-  }
-}
-
-claim before report.of_plans(old_plan, new_plan) {
-  any search.improve(start) returned found {
-    identical(old_plan, start) and identical(new_plan, found)
   }
 }
 
