@@ -55,8 +55,9 @@
 - With a shift, the old plan is the old planner's route, less each kiosk where the stop would finish
   after closing or leave too little time to drive straight back. Its amounts are worked out afresh, and
   a kiosk that the old planner left out is never added. That's the plan that the new one has to beat.
-- Each stop of the new plan leaves time to drive straight back too, even where rounding would make the
-  way back through another kiosk a minute quicker.
+- With stops of 0 minutes, rounding can make the way through another kiosk a minute quicker than the
+  straight one. Even so, each stop of the new plan leaves time to drive straight back, and "out of
+  reach" goes by the straight way. The search doesn't look for routes to such a kiosk.
 - Time has no price. The courier leaves at the start of the shift even if that means waiting, and a
   plan isn't better for being back sooner.
 - A time in the file may have spaces around it. Neither a shift nor a kiosk's hours can pass midnight.

@@ -1,5 +1,5 @@
 #!/bin/sh
-# Runs the built program, $PROGRAM, with its Python, on the example in README.md.
+# Runs the built program, $PROGRAM, with its Python, on the examples in README.md.
 set -eu
 example="$(dirname "$0")/../examples/nairobi.csv"
 
@@ -7,6 +7,11 @@ example="$(dirname "$0")/../examples/nairobi.csv"
 grep -q 'Gikomba' out
 grep -Eq '^Old plan +12 +91.2 +0 +1,000 +500 +250,000$' out
 grep -Eq '^New plan +12 +65.2 +0 +1,000 +20,000 +250,000$' out
+
+"$PROGRAM" "$example" --depot -1.2864,36.8172 --limit 250000 --start 50000 --shift 08:00-12:00 > out
+grep -Eq '^Githurai +73,500  out of reach$' out
+grep -Eq '^Old plan +6 +37.4 +239,500 +265,000 +500 +225,500 +11:48$' out
+grep -Eq '^New plan +9 +46.6 +73,500 +302,500 +22,000 +250,000 +11:54$' out
 
 code=0
 "$PROGRAM" missing.csv --depot 0,36 --limit 5 2> err || code=$?
