@@ -7,7 +7,7 @@
 4. No kiosk is visited twice, gives more than its estimated surplus, or gets more than its estimated
    shortage.
 5. The unmet need that's reported is exactly the shortage that the plan leaves.
-6. The new plan is never worse than the old planner's.
+6. The new plan is never worse than the old planner's, which is trimmed if there's a shift.
 7. No plan is printed for a file with a kiosk beyond the radius. The radius never changes a plan.
 8. A column that isn't used never changes the plans. Its heading never gets a file refused, unless it
    can't be told from a kiosk's row behind a stray quote.

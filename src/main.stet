@@ -78,7 +78,14 @@ claim before report.of_plans(old_plan, new_plan) {
 // Both plans keep to the command line's shift, and have none if it gives none.
 claim before report.of_plans(old_plan, new_plan) {
   any cli.read<Options>(_, _, _, _, _) returned options {
-    old_plan.day.shift == options.courier_shift() and new_plan.day.shift == options.courier_shift()
+    new_plan.day.shift == old_plan.day.shift
+      and if old_plan.day.shift is some(shift) {
+        options.shift == shift.hours
+          and shift.speed == (options.speed else 20)
+          and shift.stop_minutes == (options.stop_minutes else 10)
+      } else {
+        options.shift is none
+      }
   }
 }
 
