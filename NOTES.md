@@ -1,19 +1,30 @@
 # Notes
 
+## Open question
+- May `--round` take a kiosk below its reserve? The ticket rounds spare cash to the nearest multiple,
+  but SPEC.md says that no collection leaves a kiosk below its reserve. A kiosk with 52,600 in cash, a
+  reserve of 30,000 and no history can spare 22,600, and collecting 23,000 would leave it 29,600. The
+  ticket allows a little more than was estimated, but doesn't mention the reserve, so the reserve is
+  kept. In just that case, the spare cash is rounded down, here to 22,000.
+
 ## Rules that must always hold
 1. The courier's cash never falls below zero or exceeds the insured limit.
 2. Starting cash plus collections minus deliveries equals the cash returned, to the shilling.
-3. No kiosk is left below its reserve by a collection.
+3. No kiosk is left below its reserve by a collection, even with `--round`.
 4. No kiosk is visited twice, gives more than its estimated surplus, or gets more than its estimated
-   shortage.
-5. The unmet need that's reported is exactly the shortage that the plan leaves.
-6. The new plan is never worse than the old planner's, which is trimmed if there's a shift.
+   shortage. With `--round`, those limits are its rounded spare cash and its rounded shortage.
+5. The unmet need that's reported is exactly the shortage that the plan leaves. With `--round`, that's
+   what it leaves of the rounded shortages.
+6. The new plan is never worse than the old planner's, which is trimmed if there's a shift, and has
+   its amounts worked out afresh with `--round`.
 7. No plan is printed for a file with a kiosk beyond the radius. The radius never changes a plan.
 8. A column that isn't used never changes the plans. Its heading never gets a file refused, unless it
    can't be told from a kiosk's row behind a stray quote.
 9. With a shift, every stop in both plans begins and ends within its kiosk's hours, and the courier is
    back by the shift's end. The printed times are the route's true times.
 10. Without `--shift`, time plays no part, and `opens` and `closes` are columns that aren't used.
+11. With `--round`, every amount that's collected or delivered, in both plans, is a multiple of it.
+12. `--round 1` gives the same plans as no `--round`.
 
 ## Other rules
 - Plans rank by unmet need, then spare cash left, then distance. A kilometre has no price, so the new
@@ -32,7 +43,11 @@
   nearest that it can serve in part. Distances are compared in whole metres, and a tie goes to the
   earlier row.
 - Each stop collects or delivers as much as it can. A kiosk where that's nothing isn't a stop.
-- Amounts aren't rounded to banknotes.
+- With `--round`, spare cash that's rounded down for the reserve's sake is the kiosk's figure
+  throughout. The odd shillings above its reserve don't count as spare cash left.
+- With `--round`, the old planner's route is checked against the exact figures, and a kiosk that it
+  left out is never added to the old plan. With a shift too, the route is gone through just once, so a
+  kiosk that's passed over for either reason uses neither time nor cash.
 - A route's length is the sum of its legs, each to the nearest metre. It's printed to a tenth of a
   kilometre, with a half rounded up.
 - If no better plan is found, the new plan is the old one.
