@@ -10,8 +10,16 @@ pub data Courier { depot: Place, starting_cash: Shillings, limit: Shillings }
 // A kiosk's surplus, or its shortage if this is negative.
 pub type Estimate = Int where -2 * max_shillings <= it <= 2 * max_shillings
 
-// A kiosk with the old planner's estimate for it.
-pub data Site { kiosk: Kiosk, estimate: Estimate }
+const max_unit = 100_000
+
+// The banknote or bundle that amounts are rounded to, in shillings.
+pub type Unit = Int where 1 <= it <= max_unit
+
+// An estimate that may have been rounded, which can take a shortage past the largest one.
+type Figure = Int where -2 * max_shillings - max_unit <= it <= 2 * max_shillings
+
+// A kiosk with the old planner's estimate for it, or the rounded figure that takes its place.
+pub data Site { kiosk: Kiosk, estimate: Figure }
 
 // Without a shift, time plays no part.
 pub data Day { courier: Courier, sites: List<Site>, shift: Shift? = none }
@@ -29,3 +37,20 @@ pub fn Site.shortage(self) -> Int { max(-@estimate, 0) }
 
 // The amount that serves this kiosk in full. A delivery is negative.
 pub fn Site.full_amount(self) -> Int { @spare() - @shortage() }
+
+// The same kiosk, with its spare cash or shortage rounded to the nearest multiple of the unit. But
+// spare cash is rounded down if collecting more would leave the kiosk below its reserve.
+pub fn Site.rounded(self, unit: Unit) -> Site {
+  if unit == 1 { return self }
+
+  var spare = nearest_multiple(@spare(), unit)
+  if spare > 0 and @kiosk.cash - spare < @kiosk.reserve { spare -= unit }
+  Site { kiosk: @kiosk, estimate: spare - nearest_multiple(@shortage(), unit) }
+}
+
+// A half is rounded up.
+fn nearest_multiple(amount: Int, unit: Unit) -> Int {
+  require amount >= 0
+
+  (amount + unit / 2) / unit * unit
+}
