@@ -21,8 +21,11 @@ type Figure = Int where -2 * max_shillings - max_unit <= it <= 2 * max_shillings
 // A kiosk with the old planner's estimate for it, or the rounded figure that takes its place.
 pub data Site { kiosk: Kiosk, estimate: Figure }
 
-// Without a shift, time plays no part.
-pub data Day { courier: Courier, sites: List<Site>, shift: Shift? = none }
+// Without a shift, time plays no part. All of the day's cash comes in whole units.
+pub data Day { courier: Courier, sites: List<Site>, shift: Shift? = none, unit: Unit = 1 }
+  where courier.starting_cash % unit == 0,
+    courier.limit % unit == 0,
+    sites.all(site => site.full_amount() % unit == 0)
 
 // What may be collected. An estimated surplus can count deposits that haven't been made yet, so it
 // may be more than the kiosk holds above its reserve.

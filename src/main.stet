@@ -62,7 +62,7 @@ claim before search.improve(start) {
     if start.day.shift is none {
       identical(start, plan)
     } else {
-      any Plan.trimmed(whole, _) returned trimmed {
+      any Plan.trimmed(whole, _, _) returned trimmed {
         identical(whole, plan) and identical(start, trimmed)
       }
     }

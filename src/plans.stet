@@ -1,6 +1,6 @@
 // A route with its amounts. Both planners' routes are built here, a stop at a time, so the claims
 // on Plan hold for everything that's printed.
-import ./days { Day }
+import ./days { Day, Unit }
 import ./kiosks { Kiosk, Shillings }
 import ./places { Place }
 import ./shifts { Shift, Time, Times }
@@ -118,6 +118,10 @@ pub type Plan {
     min(site.estimate, 0) <= @taken[at] <= max(site.estimate, 0)
   }
 
+  // Every amount can be handed over in whole units.
+  claim every stop in @stops { stop.amount % @day.unit == 0 }
+  claim @returned % @day.unit == 0
+
   // Each stop's times are those that the clock gives, from the start of the shift.
   claim every stop in @stops { (stop.times is none) == (@day.shift is none) }
   claim every at, stop in @stops {
@@ -157,6 +161,7 @@ pub table Refusal | message: LogLine {
   unknown_kiosk   | "there's no such kiosk"
   second_visit    | "the kiosk was already visited"
   no_amount       | "no cash changes hands"
+  odd_amount      | "the amount isn't a whole number of units"
   above_spare     | "it collects more than the kiosk can spare"
   above_shortage  | "it delivers more than the kiosk needs"
   above_limit     | "the courier's cash would exceed the insured limit"
@@ -220,6 +225,7 @@ pub fn Plan.refusal(self, site: Size, amount: Int) -> Refusal? {
   if site >= @day.sites.size { return :unknown_kiosk }
   if @taken[site] != 0 { return :second_visit }
   if amount == 0 { return :no_amount }
+  if amount % @day.unit != 0 { return :odd_amount }
   if amount > @day.sites[site].spare() { return :above_spare }
   if amount < -@day.sites[site].shortage() { return :above_shortage }
   if @returned + amount > @day.courier.limit { return :above_limit }
@@ -252,37 +258,41 @@ pub spec fn Plan.moves_all_it_can(self) -> Bool {
 }
 
 // The kiosks that a courier has stopped at, and where, when and with what cash that leaves them.
+// Without a shift, the time stays at 0.
 spec data Trip { visited: List<Int>, here: Place, now: Int, cash: Int }
 
 // Goes on to a kiosk, or passes over it if the stop would finish after closing, leave too little
 // time to drive straight back, or move no cash.
-spec fn extended(trip: Trip, day: Day, shift: Shift, next: Size) -> Trip {
+spec fn extended(trip: Trip, day: Day, next: Size) -> Trip {
   site = day.sites.get(next) else return trip
   (place, open) = (site.kiosk.place, site.kiosk.hours)
+  cash = min(max(trip.cash + site.full_amount(), 0), day.courier.limit)
+  if cash == trip.cash { return trip }
+
+  shift = day.shift else return Trip { visited: trip.visited + [next], here: place, now: 0, cash }
   arrive = trip.now + shift.minutes_to_drive(trip.here.metres_to(place))
   leave = max(arrive, open.start) + shift.stop_minutes
   back = leave + shift.minutes_to_drive(place.metres_to(day.courier.depot))
-  cash = min(max(trip.cash + site.full_amount(), 0), day.courier.limit)
-  if leave > open.end or back > shift.hours.end or cash == trip.cash { return trip }
+  if leave > open.end or back > shift.hours.end { return trip }
   Trip { visited: trip.visited + [next], here: place, now: leave, cash }
 }
 
-spec fn trimmed_by_hand(day: Day, shift: Shift, order: [Size]) -> Trip {
+spec fn trimmed_by_hand(day: Day, order: [Size]) -> Trip {
   last = order.last() else return Trip {
     visited: [],
     here: day.courier.depot,
-    now: shift.hours.start,
+    now: if day.shift is some(shift) { shift.hours.start } else { 0 },
     cash: day.courier.starting_cash,
   }
 
-  extended(trimmed_by_hand(day, shift, order[..order.size - 1]), day, shift, last)
+  extended(trimmed_by_hand(day, order[..order.size - 1]), day, last)
 }
 
-spec fn Plan.trip(self, shift: Shift) -> Trip {
+spec fn Plan.trip(self) -> Trip {
   Trip {
     visited: @stops.map(stop => Int(stop.site)),
     here: place_after(@day, @stops, @stops.size),
-    now: time_after(shift, @stops, @stops.size),
+    now: if @day.shift is some(shift) { time_after(shift, @stops, @stops.size) } else { 0 },
     cash: @returned,
   }
 }
@@ -295,9 +305,7 @@ pub fn Plan.serve(edit self, site: Size) {
   claim identical(@day, old @day)
   claim if (old self).moves_all_it_can() { @moves_all_it_can() }
   claim every other, amount in @taken { other == site or amount == (old @taken)[other] }
-  claim if @day.shift is some(shift) {
-    identical(@trip(shift), extended((old self).trip(shift), @day, shift, site))
-  }
+  claim identical(@trip(), extended((old self).trip(), @day, site))
 
   claim @stops.size == old @stops.size + if @taken[site] == 0 { 0 } else { 1 }
   claim if has_time_for(@day, old @stops, @day.sites[site].kiosk) {
@@ -338,9 +346,7 @@ pub fn Plan.serving(day: Frozen<Day>, order: [Size]) -> Plan {
   proved require order.all_distinct(site => site) and every site in order { site < day.sites.size }
   claim identical(result.day, day)
   claim result.moves_all_it_can()
-  claim if day.shift is some(shift) {
-    identical(result.trip(shift), trimmed_by_hand(day, shift, order))
-  }
+  claim identical(result.trip(), trimmed_by_hand(day, order))
 
   // For this order of kiosks, no other amounts leave less need unmet, or less spare cash. With a
   // shift, that's so if no kiosk is passed over.
@@ -354,9 +360,7 @@ pub fn Plan.serving(day: Frozen<Day>, order: [Size]) -> Plan {
   for at, site in order {
     invariant every later in at..order.size { plan.taken[order[later]] == 0 }
     invariant plan.stops.size <= at
-    invariant if day.shift is some(shift) {
-      identical(plan.trip(shift), trimmed_by_hand(day, shift, order[..at]))
-    }
+    invariant identical(plan.trip(), trimmed_by_hand(day, order[..at]))
 
     invariant every amounts: [Int] {
       if may_move(day, order, amounts) and (day.shift is none or plan.stops.size == at) {
@@ -379,18 +383,19 @@ pub fn Plan.serving(day: Frozen<Day>, order: [Size]) -> Plan {
   plan
 }
 
-// Takes this plan's kiosks in order, and passes over those that there isn't time for.
-pub fn Plan.trimmed(self, shift: Shift) -> Plan {
-  claim identical(result.day.courier, @day.courier) and identical(result.day.sites, @day.sites)
-  claim result.day.shift == shift
-  claim identical(
-    result.trip(shift),
-    trimmed_by_hand(result.day, shift, @stops.map(stop => stop.site)),
-  )
+// Takes this plan's kiosks in order, with their figures rounded to the unit. It passes over those
+// where no cash would then change hands, and those that there isn't time for.
+pub fn Plan.trimmed(self, shift: Shift?, unit: Unit = 1) -> Plan {
+  require @day.courier.starting_cash % unit == 0 and @day.courier.limit % unit == 0
+  claim identical(result.day.courier, @day.courier) and result.day.sites.size == @day.sites.size
+  claim every at, site in result.day.sites { identical(site, @day.sites[at].rounded(unit)) }
+  claim result.day.shift == shift and result.day.unit == unit
+  claim identical(result.trip(), trimmed_by_hand(result.day, @stops.map(stop => stop.site)))
   claim result.moves_all_it_can()
 
+  sites = @day.sites.map(site => site.rounded(unit))
   Plan.serving(
-    Frozen.of(Day { courier: @day.courier, sites: @day.sites, shift }),
+    Frozen.of(Day { courier: @day.courier, sites, shift, unit }),
     @stops.map(stop => stop.site),
   )
 }

@@ -78,3 +78,25 @@ test "if nothing fits, the courier is back at the starting time" {
   plan = Plan.serving(day(0, 100, [(1, 50)]), [0]).trimmed(late)
   expect plan.stops.is_empty() and plan.back_at() == 590
 }
+
+test "rounding keeps the order, and passes over a kiosk where nothing can then be moved" {
+  kiosks = [(1, 14), (2, -10), (3, -5), (4, 4), (5, 90), (6, -25), (7, 44), (8, -4)]
+  whole = Plan.serving(day(0, 50, kiosks), [0, 1, 2, 3, 4, 5])
+  expect whole.taken == [14, -10, -4, 4, 46, -25, 0, 0]
+
+  rounded = whole.trimmed(none, unit: 10)
+  expect rounded.taken == [10, -10, 0, 0, 50, -30, 0, 0] and rounded.back_at() is none
+  expect (rounded.unmet(), rounded.uncollected()) == (10, 80)
+}
+
+test "a kiosk that's passed over for time leaves its rounded cash for a later one" {
+  whole = Plan.serving(day(10, 50, [(8, -6), (2, -5)]), [0, 1])
+  expect whole.trimmed(none, unit: 10).taken == [-10, 0]
+  expect timetable(whole.trimmed(shift(20), unit: 10)) == [(1, -10, 4, 14)]
+}
+
+test "an amount that isn't in whole units is refused" {
+  plan = Plan.new(day(30, 100, [(1, 50), (2, -50)])).trimmed(none, unit: 10)
+  expect plan.refusal(0, 25) == :odd_amount and plan.refusal(0, 20) is none
+  expect plan.refusal(1, -25) == :odd_amount and plan.refusal(1, -20) is none
+}
