@@ -1,11 +1,11 @@
-// cashrun KIOSKS --depot LAT,LON --limit KSH [--start KSH] [--radius KM]
+// cashrun KIOSKS --depot LAT,LON --limit KSH [--start KSH] [--round KSH] [--radius KM]
 //   [--shift HH:MM-HH:MM [--speed KMH] [--stop-minutes N]]
 //
 // Plans a courier's run between mobile money kiosks.
 import cli
 import io
 import system
-import ./days { Courier }
+import ./days { Courier, Unit }
 import ./kiosks { Kiosk, Shillings }
 import ./legacy
 import ./places { Place, Radius }
@@ -21,6 +21,7 @@ data Options {
   depot: Place,          // where the run starts and ends, in degrees
   limit: Shillings,      // the most that the courier is insured to carry
   start: Shillings = 0,  // the cash that the courier starts with
+  round: Unit = 1,       // collect and deliver only multiples of this
   radius: Radius = 100,  // refuse the file if a kiosk is further than this from the depot
   // when the courier leaves the depot and must be back; the columns opens and closes are then used
   shift: Hours?,
@@ -28,6 +29,8 @@ data Options {
   stop_minutes: StopMinutes?,  // how long each stop takes on a shift (10 by default)
 }
   where start <= limit, "--start is above --limit",
+    start % round == 0, "--start isn't a multiple of --round",
+    limit % round == 0, "--limit isn't a multiple of --round",
     speed is none or shift is not none, "--speed needs --shift",
     stop_minutes is none or shift is not none, "--stop-minutes needs --shift"
 
@@ -36,6 +39,7 @@ Options is cli.Cli {
   depot as "--depot LAT,LON",
   limit as "--limit KSH",
   start as "--start KSH",
+  round as "--round KSH",
   radius as "--radius KM",
   shift as "--shift HH:MM-HH:MM",
   speed as "--speed KMH",
@@ -56,10 +60,11 @@ claim before legacy.old_plan(planned, courier) {
   } and any kiosks.parse returned parsed { identical(planned, parsed) }
 }
 
-// The report is given the old planner's plan, trimmed if there's a shift, and then the search's.
+// The report is given the old planner's plan, trimmed if there's a shift or a unit to round to, and
+// then the search's.
 claim before search.improve(start) {
   any legacy.old_plan returned plan {
-    if start.day.shift is none {
+    if start.day.shift is none and start.day.unit == 1 {
       identical(start, plan)
     } else {
       any Plan.trimmed(whole, _, _) returned trimmed {
@@ -134,10 +139,10 @@ fn run(options: Options) {
     fail Failure { exit_code: 1, message: "{e}" }
   }
 
-  old_plan = if options.courier_shift() is some(shift) {
-    whole_run.trimmed(shift)
-  } else {
+  old_plan = if options.shift is none and options.round == 1 {
     whole_run
+  } else {
+    whole_run.trimmed(options.courier_shift(), options.round)
   }
 
   io.write_stdout(report.of_plans(old_plan, search.improve(old_plan))) catch e {
