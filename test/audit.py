@@ -76,12 +76,19 @@ def estimate(kiosk):
     return kiosk.cash - kiosk.reserve + (sum(repeated) // len(repeated) if repeated else 0)
 
 
-def spare_cash(kiosk):
-    return max(min(estimate(kiosk), kiosk.cash - kiosk.reserve), 0)
+def nearest(amount, unit):
+    below = amount - amount % unit
+    return below if amount - below < below + unit - amount else below + unit
 
 
-def shortage(kiosk):
-    return max(-estimate(kiosk), 0)
+def spare_cash(kiosk, unit=1):
+    above_reserve = max(kiosk.cash - kiosk.reserve, 0)
+    exact = max(min(estimate(kiosk), above_reserve), 0)
+    return min(nearest(exact, unit), above_reserve // unit * unit)
+
+
+def shortage(kiosk, unit=1):
+    return nearest(max(-estimate(kiosk), 0), unit)
 
 
 @functools.cache
@@ -130,14 +137,15 @@ def fits(shift, here, now, kiosk):
     return leave <= kiosk.closes and leave + drive(shift, kiosk.place, DEPOT) <= shift.end
 
 
-def trimmed(stops, kiosks, start, limit, shift):
-    """The stops that are left of a route once it's cut to the shift by hand."""
-    here, now, cash, kept = DEPOT, shift.start, start, []
+def trimmed(stops, kiosks, start, limit, shift, unit):
+    """The stops that are left of a route once it's rounded and cut to any shift by hand."""
+    here, now, cash, kept = DEPOT, shift and shift.start, start, []
     for name, *_ in stops:
         kiosk = kiosks[name]
-        collected, delivered = min(spare_cash(kiosk), limit - cash), min(shortage(kiosk), cash)
-        if (collected or delivered) and fits(shift, here, now, kiosk):
-            _, now = stop_times(shift, here, now, kiosk)
+        collected, delivered = min(spare_cash(kiosk, unit), limit - cash), min(shortage(kiosk, unit), cash)
+        if (collected or delivered) and (not shift or fits(shift, here, now, kiosk)):
+            if shift:
+                _, now = stop_times(shift, here, now, kiosk)
             here, cash = kiosk.place, cash + collected - delivered
             kept.append((name, collected, delivered, cash))
     return kept
@@ -180,19 +188,20 @@ def audit_times(kiosks, shift, section):
     return back
 
 
-def audit_plan(kiosks, start, limit, shift, section, summary):
+def audit_plan(kiosks, start, limit, shift, unit, section, summary):
     """Returns the plan's unmet need for each kiosk, and its rank, where lower is better."""
     stops = read_stops(section)
     assert len({name for name, *_ in stops}) == len(stops), "a kiosk is visited twice"
 
-    need = {name: shortage(kiosk) for name, kiosk in kiosks.items()}
-    spare = {name: spare_cash(kiosk) for name, kiosk in kiosks.items()}
+    need = {name: shortage(kiosk, unit) for name, kiosk in kiosks.items()}
+    spare = {name: spare_cash(kiosk, unit) for name, kiosk in kiosks.items()}
     cash = [start]
     for name, collected, delivered, carried in stops:
         cash.append(cash[-1] + collected - delivered)
         need[name] -= delivered
         spare[name] -= collected
         assert carried == cash[-1] and 0 <= carried <= limit, name
+        assert collected % unit == 0 and delivered % unit == 0, name
         assert need[name] >= 0 and spare[name] >= 0, name
         assert collected == 0 or kiosks[name].cash - collected >= kiosks[name].reserve, name
 
@@ -210,15 +219,17 @@ def audit_plan(kiosks, start, limit, shift, section, summary):
     return need, (unmet, left, metres)
 
 
-def audit(kiosks, start, limit, shift=None):
+def audit(kiosks, start, limit, shift=None, unit=1):
     options = shift_options(shift) if shift else ()
+    if unit != 1:
+        options += ("--round", str(unit))
     new, *still_short, old, comparison = plans(kiosks, start, limit, *options).split("\n\n")
     _header, old_summary, new_summary = comparison.splitlines()
-    _, old_rank = audit_plan(kiosks, start, limit, shift, old, old_summary)
-    need, new_rank = audit_plan(kiosks, start, limit, shift, new, new_summary)
+    _, old_rank = audit_plan(kiosks, start, limit, shift, unit, old, old_summary)
+    need, new_rank = audit_plan(kiosks, start, limit, shift, unit, new, new_summary)
     old_stops = nearest_first(kiosks, start, limit)
-    if shift:
-        old_stops = trimmed(old_stops, kiosks, start, limit, shift)
+    if shift or unit != 1:
+        old_stops = trimmed(old_stops, kiosks, start, limit, shift, unit)
     assert read_stops(old) == old_stops, "the old plan isn't nearest first"
     assert new_rank <= old_rank, "the new plan is worse"
 
@@ -260,6 +271,24 @@ def audit_shifts():
     assert new_rank[0] < old_rank[0], "no more need was met in a large town"
 
 
+def audit_rounding():
+    rng = random.Random(5)
+
+    # With small amounts, halves, figures that round to 0 and clashes with the reserve are common.
+    for most, units in ((12, (2, 3, 4, 10)), (100_000, (50, 1000, 100_000)), (10**12, (7, 99_999))):
+        for unit in units:
+            for shift in (None, Shift(8 * 60, rng.randint(10 * 60, 17 * 60), 20, 10)):
+                kiosks = with_hours(rng, generate(rng, rng.randint(1, 25), most))
+                units_carried = rng.randint(1, most // unit)
+                audit(kiosks, unit * rng.randint(0, units_carried), unit * units_carried, shift, unit)
+
+    kiosks = generate(rng, 40, 150_000)
+    assert plans(kiosks, 501, 249_999) == plans(kiosks, 501, 249_999, "--round", "1"), "--round 1 differs"
+
+    old_rank, new_rank = audit(generate(rng, 1000, 150_000), 50_000, 250_000, unit=1000)
+    assert new_rank < old_rank, "a large rounded route wasn't improved"
+
+
 def main():
     rng = random.Random(1)
 
@@ -291,6 +320,7 @@ def main():
     assert new_rank < old_rank, "a large route wasn't improved"
 
     audit_shifts()
+    audit_rounding()
 
 
 main()
