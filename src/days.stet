@@ -44,6 +44,18 @@ pub fn Site.full_amount(self) -> Int { @spare() - @shortage() }
 // The same kiosk, with its spare cash or shortage rounded to the nearest multiple of the unit. But
 // spare cash is rounded down if collecting more would leave the kiosk below its reserve.
 pub fn Site.rounded(self, unit: Unit) -> Site {
+  claim identical(result.kiosk, @kiosk)
+  claim if unit == 1 { identical(result, self) }
+  claim result.spare() % unit == 0 and result.shortage() % unit == 0
+  claim result.full_amount() % unit == 0
+
+  // A figure goes up by at most half a unit, and down by less than half, unless one more unit would
+  // come out of the reserve.
+  claim -unit < 2 * (result.shortage() - @shortage()) <= unit
+  claim 2 * (result.spare() - @spare()) <= unit
+  claim -unit < 2 * (result.spare() - @spare())
+    or @kiosk.cash - (result.spare() + unit) < @kiosk.reserve
+
   if unit == 1 { return self }
 
   var spare = nearest_multiple(@spare(), unit)

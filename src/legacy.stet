@@ -50,7 +50,7 @@ pub fn old_plan(kiosks: [Kiosk], courier: Courier) -> Plan {
     identical(result.day.courier, courier) and result.day.sites.size == kiosks.size
   }
 
-  claim if succeeds { result.day.shift is none }
+  claim if succeeds { result.day.shift is none and result.day.unit == 1 }
 
   claim if succeeds {
     every at, site in result.day.sites { identical(site.kiosk, kiosks[at]) }

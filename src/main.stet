@@ -94,6 +94,15 @@ claim before report.of_plans(old_plan, new_plan) {
   }
 }
 
+// Both plans are rounded to the command line's unit, and every amount in them is a multiple of it.
+claim before report.of_plans(old_plan, new_plan) {
+  any cli.read<Options>(_, _, _, _, _) returned options {
+    old_plan.day.unit == options.round
+      and new_plan.day.unit == options.round
+      and every stop in old_plan.stops + new_plan.stops { stop.amount % options.round == 0 }
+  }
+}
+
 // The kiosks' hours are read just when there's a shift.
 claim before kiosks.parse(_, uses_hours) {
   any cli.read<Options>(_, _, _, _, _) returned options {

@@ -320,6 +320,10 @@ pub fn Plan.serve(edit self, site: Size) {
   }
 
   amount = @day.sites[site].full_amount().clamp(-@returned, @day.courier.limit - @returned)
+  prove @day.sites[site].full_amount() % @day.unit == 0
+  prove (-@returned) % @day.unit == 0
+  prove (@day.courier.limit - @returned) % @day.unit == 0
+  prove amount % @day.unit == 0
   if amount != 0 and @can_reach(site) { @add_stop(site, amount) }
 }
 
@@ -386,7 +390,7 @@ pub fn Plan.serving(day: Frozen<Day>, order: [Size]) -> Plan {
 // Takes this plan's kiosks in order, with their figures rounded to the unit. It passes over those
 // where no cash would then change hands, and those that there isn't time for.
 pub fn Plan.trimmed(self, shift: Shift?, unit: Unit = 1) -> Plan {
-  require @day.courier.starting_cash % unit == 0 and @day.courier.limit % unit == 0
+  proved require @day.courier.starting_cash % unit == 0 and @day.courier.limit % unit == 0
   claim identical(result.day.courier, @day.courier) and result.day.sites.size == @day.sites.size
   claim every at, site in result.day.sites { identical(site, @day.sites[at].rounded(unit)) }
   claim result.day.shift == shift and result.day.unit == unit
