@@ -320,6 +320,8 @@ pub fn Plan.serve(edit self, site: Size) {
   }
 
   amount = @day.sites[site].full_amount().clamp(-@returned, @day.courier.limit - @returned)
+
+  // The amount is one of these three, and each is in whole units.
   prove @day.sites[site].full_amount() % @day.unit == 0
   prove (-@returned) % @day.unit == 0
   prove (@day.courier.limit - @returned) % @day.unit == 0
