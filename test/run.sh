@@ -13,6 +13,11 @@ grep -Eq '^Githurai +73,500  out of reach$' out
 grep -Eq '^Old plan +6 +37.4 +239,500 +265,000 +500 +225,500 +11:48$' out
 grep -Eq '^New plan +9 +46.6 +73,500 +302,500 +22,000 +250,000 +11:54$' out
 
+"$PROGRAM" "$example" --depot -1.2864,36.8172 --limit 250000 --start 50000 --round 1000 > out
+grep -Eq '^ +7  Pipeline +49,000 +196,000$' out
+grep -Eq '^Old plan +12 +91.2 +0 +0 +0 +249,000$' out
+grep -Eq '^New plan +12 +65.2 +0 +0 +20,000 +249,000$' out
+
 code=0
 "$PROGRAM" missing.csv --depot 0,36 --limit 5 2> err || code=$?
 test "$code" = 2
