@@ -778,3 +778,60 @@ test "--round 1 changes nothing" with scenarios {
     expect result.exit_code == 0 and result == run_command("{command} --round 1")
   })
 }
+
+test "ditto marks are refused, though the first of their rows lacks its last cell" with scenarios {
+  before_figures = """
+    name,area,latitude,longitude,cash,reserve,deposits,withdrawals,phone
+    A,Ngara,-1.28,36.83,30000,30000,,,0701
+    B,",-1.27,36.83,1000,30000,,
+    C,",-1.29,36.84,90000,30000,,,0703
+    """
+
+  after_figures = """
+    name,latitude,longitude,cash,reserve,deposits,withdrawals,area,phone
+    A,-1.28,36.83,90000,30000,,,Ngara,0701
+    B,-1.27,36.83,30000,30000,,,"
+    C,-1.29,36.84,1000,30000,,,",0703
+    """
+
+  with_tool(() => {
+    expect run_on(each(before_figures, after_figures), "--limit 100000")
+      == refused("k.csv: line 3: a quote on this row takes in a later kiosk's row")
+  })
+}
+
+const plans_for_a_and_b = """
+  New plan (amounts in KSh)
+  Stop  Kiosk          Collect  Deliver  Carrying
+        Leave depot                             0
+     1  A               60,000             60,000
+     2  B                        29,000    31,000
+        Back at depot                      31,000
+  0 at the start + 60,000 collected - 29,000 delivered = 31,000 returned
+
+  Old plan (amounts in KSh)
+  Stop  Kiosk          Collect  Deliver  Carrying
+        Leave depot                             0
+     1  A               60,000             60,000
+     2  B                        29,000    31,000
+        Back at depot                      31,000
+  0 at the start + 60,000 collected - 29,000 delivered = 31,000 returned
+
+            Stops  Distance (km)  Unmet need  Spare cash left  Lowest cash  Highest cash
+  Old plan      2            5.7           0                0            0        60,000
+  New plan      2            5.7           0                0            0        60,000
+
+  """
+
+test "an address may have several lines" with scenarios {
+  sheet = """
+    name,latitude,longitude,cash,reserve,deposits,withdrawals,address
+    A,-1.28,36.83,90000,30000,,,"Stall 4, Ngara Market,
+    Ngara Road, Nairobi
+    0701234567"
+    B,-1.29,36.84,1000,30000,,,"Shop 12,
+    Landhies Road"
+    """
+
+  expect_plans(sheet, "--limit 100000", plans_for_a_and_b)
+}
