@@ -114,9 +114,55 @@ test "wherever two stray quotes are, every kiosk is read or the file is refused"
   }
 }
 
+// Each way to type this row with a ditto mark in one cell, and any number of later cells left off.
+fn with_a_ditto(row: [Text], ditto: Str) -> List<List<Text>> {
+  var typed = List<List<Text>>()
+  for at in 0..row.size {
+    for kept in at + 1..=row.size {
+      var cells = copy row[..kept]
+      cells[at] = ditto
+      typed.push(cells)
+    }
+  }
+
+  typed
+}
+
+test "ditto marks on two rows are refused, whatever their columns and however short the rows" {
+  // Each column takes a turn in each position.
+  turn = each(0..8)
+  rows = shuffled_table("Ann", 0).map(row => row[turn..] + row[..turn])
+  (first, second) = each((1, 2), (2, 3), (1, 3))
+  (opening, closing) = each(("\"", "\""), ("\" ", "\u{a0}\u{200e}\""))
+  for upper in with_a_ditto(rows[first], opening) {
+    for lower in with_a_ditto(rows[second], closing) {
+      // Rows with nothing but their marks have no kiosk to hide.
+      if (upper + lower).count(cell => not cell.is_empty()) == 2 { continue }
+
+      var typed = copy rows
+      typed[first] = upper
+      typed[second] = lower
+      expect refusal(as_csv(typed)).contains("line {first + 1}")
+    }
+  }
+}
+
+test "a ditto mark for a heading doesn't hide a kiosk either" (seed: u64) {
+  rows = shuffled_table("Ann", seed)
+  for headings in with_a_ditto(["area", "phone"], "\"") {
+    for cells in with_a_ditto(["Ngara", "0701"], "\"") {
+      text = as_csv([rows[0] + headings, rows[1] + cells, rows[2] + headings.map(_ => "7")])
+      expect refusal(text).contains("line 1")
+    }
+  }
+}
+
 test "a note may have several lines, with commas and numbers" (seed: u64) {
   note = each(
     "Stall 4, Moi Avenue,\nNairobi",
+    "Stall 4,\nMoi Avenue,",
+    "Stall 4, Moi Avenue\n",
+    "\nStall 4, Moi Avenue",
     "Open Mon, Tue, Wed, Thu, Fri, Sat\nAsk for Ann, Joe, Mary, or Otieno",
     "Stalls\n1, 2, 3, 4",
     "1, 2, 3, 4, 5, 6, 7, 8",
