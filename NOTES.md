@@ -25,6 +25,7 @@
 10. Without `--shift`, time plays no part, and `opens` and `closes` are columns that aren't used.
 11. With `--round`, every amount that's collected or delivered, in both plans, is a multiple of it.
 12. `--round 1` gives the same plans as no `--round`.
+13. Cells missing from the end of a row never let ditto marks hide a kiosk.
 
 ## Other rules
 - Plans rank by unmet need, then spare cash left, then distance. A kilometre has no price, so the new
@@ -59,10 +60,9 @@
   has to be valid CSV, so a heading with a quote in it has to be quoted.
 - Blank rows are ignored. Every other row is taken for a kiosk, even if it only has something in a
   column that isn't used, and it needs a cell for each column.
-- A quoted cell may have several lines. But if it also has a row's worth of commas, with four or more
-  plain numbers between them, the file is refused, since stray quotes have probably hidden a kiosk.
-  A heading is only refused for this if a later line of it also has a place, in the columns for
-  latitude and longitude. It can't then be told from a kiosk's row, whose need would go unreported.
+- A heading of several lines is only refused for stray quotes if a later line of it also has a place, in
+  the columns for latitude and longitude. It can't then be told from a kiosk's row, whose need would go
+  unreported.
 - A file with no kiosks is refused, and so is a kiosk whose deposits and withdrawals cover different
   numbers of days.
 - The radius is checked once the whole file has been read, so any other mistake in it is reported

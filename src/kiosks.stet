@@ -129,25 +129,37 @@ fn with_blank_rows_emptied(text: Str) -> Text {
   lines.join("\n")
 }
 
-// Two stray quotes in a column, such as ditto marks, are valid CSV. They join their rows into one,
-// and a kiosk is lost. The cell that they make has a line break, a comma between every two columns,
-// and numbers for a latitude, a longitude, cash and a reserve, which a real note is unlikely to
-// have.
+// Two stray quotes, such as ditto marks, are valid CSV. They make one cell of all that's between
+// them, which joins their rows, and a kiosk is lost.
 fn refuse_hidden_rows(text: Str) {
   var reader = csv.reader(text, ','), is_headings = true
   while reader.next() {
     for cell in reader.row {
-      if not cell.has('\n') or cell.count(",") < reader.row.size - 1 { continue }
+      if not cell.has('\n') { continue }
+      if not (is_between_ditto_marks(cell) or holds_a_whole_row(cell, reader.row.size)) { continue }
       if is_headings and not may_hide_a_place(cell, reader.row) { continue }
 
-      parts = cell.lines().flat_map(line => line.split(',').list())
-      if parts.count(part => part.trim().to_float() is not none) >= 4 {
-        fail InvalidRow { line: reader.line, problem: :hidden_row }
-      }
+      fail InvalidRow { line: reader.line, problem: :hidden_row }
     }
 
     is_headings = false
   }
+}
+
+const cell_ends = ascii_set(",\n")
+
+// A ditto mark has a cell to itself. So what's between two of them begins and ends with a comma or
+// a line break, however little of their rows was typed.
+fn is_between_ditto_marks(cell: Str) -> Bool {
+  parts = cell.split_in(cell_ends)
+  as_seen(parts[0]).is_empty() and as_seen(parts[parts.size - 1]).is_empty()
+}
+
+// A row has a comma between every two columns, and numbers for a latitude, a longitude, cash and a
+// reserve, which a real note is unlikely to have.
+fn holds_a_whole_row(cell: Str, columns: Size) -> Bool {
+  cell.count(",") >= columns - 1
+    and cell.split_in(cell_ends).count(part => part.trim().to_float() is not none) >= 4
 }
 
 // A heading may say anything, unless a later line of it has a place just where a kiosk's row would.
@@ -189,16 +201,19 @@ fn name_columns(edit reader: csv.Reader, uses_hours: Bool) {
   })
 }
 
-// A name without what a reader wouldn't notice: its case, invisible marks, and the kind or number
-// of its spaces.
-fn name_as_read(name: Str) -> Text {
+// The text without its invisible marks, or spaces of any kind around it.
+fn as_seen(text: Str) -> Text {
   var visible = ""
-  for char in name.chars {
+  for char in text.chars {
     if not unicode.is_default_ignorable(char) { visible.push_char(char) }
   }
 
-  unicode.name_key(unicode.words(visible).join(" "))
+  unicode.trim(visible)
 }
+
+// A name without what a reader wouldn't notice: its case, invisible marks, and the kind or number
+// of its spaces.
+fn name_as_read(name: Str) -> Text { unicode.name_key(unicode.words(as_seen(name)).join(" ")) }
 
 fn read_kiosk(reader: csv.Reader, uses_hours: Bool) -> Kiosk {
   var kiosk = reader.decode<Row>().kiosk(reader.line)

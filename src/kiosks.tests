@@ -312,15 +312,23 @@ fn disguised(name: Str, edit rng: random.Rng) -> Text {
   "\"{cell}{invisible[rng.below(invisible.size)]}\""
 }
 
+// The quotes of such a cell can't be told from ditto marks.
+fn has_line_breaks_at_both_ends(cell: Str) -> Bool {
+  var bare: Text = cell
+  for mark in invisible[1..] { bare = bare.replace(mark, "") }
+  bare.starts_with("\"\n") and bare.ends_with("\n\"")
+}
+
 test "two rows are one kiosk just when a person would read the same name" (seed: u64) {
   var rng = random.new(seed)
   names = ["South B", "SouthB", "South-B", "South C", "B South", "Mũthaiga", "Muthaiga"]
   for first in names {
     for second in names {
-      text = "{header}{disguised(first, edit rng)},0,0,1,1,,\n"
-        + "{disguised(" {second} ", edit rng)},0,0,1,1,,"
-
-      if first == second {
+      (upper, lower) = (disguised(first, edit rng), disguised(" {second} ", edit rng))
+      text = "{header}{upper},0,0,1,1,,\n{lower},0,0,1,1,,"
+      if has_line_breaks_at_both_ends(lower) {
+        expect parse(text) fails InvalidRow { problem: :hidden_row, .. }
+      } else if first == second {
         expect parse(text) fails InvalidRow { problem: :repeated_name, .. }
       } else {
         expect parse(text).size == 2
@@ -331,10 +339,11 @@ test "two rows are one kiosk just when a person would read the same name" (seed:
 
 test "a name that shows nothing is blank" (seed: u64) {
   var rng = random.new(seed)
-  expect parse("{header}{disguised(each("", " "), edit rng)},0,0,1,1,,") fails InvalidRow {
-    line: 2,
-    problem: :blank_name,
-  }
+  name = disguised(each("", " "), edit rng)
+  expected: Problem = if has_line_breaks_at_both_ends(name) { :hidden_row } else { :blank_name }
+  expect parse("{header}{name},0,0,1,1,,") fails InvalidRow(row)
+    and row.line == 2
+    and row.problem == expected
 }
 
 test "a history of spaces is no history" {
