@@ -835,3 +835,62 @@ test "an address may have several lines" with scenarios {
 
   expect_plans(sheet, "--limit 100000", plans_for_a_and_b)
 }
+
+test "hours are kept, though their headings have characters that can't be seen" with scenarios {
+  sheet = """
+    name,latitude,longitude,cash,reserve,deposits,withdrawals,\u{200b}opens,closes\u{a0}
+    A,-1.28,36.83,90000,30000,,,,
+    B,-1.29,36.84,1000,30000,,,6:00,8:15
+    C,-1.27,36.82,10000,30000,,,9:00,
+    """
+
+  expected = """
+    New plan (amounts in KSh)
+    Stop  Kiosk          Arrive  Leave  Collect  Deliver  Carrying
+          Leave depot            08:00                           0
+       1  A               08:05  08:15   60,000             60,000
+       2  C               08:20  09:10            20,000    40,000
+          Back at depot   09:16                             40,000
+    0 at the start + 60,000 collected - 20,000 delivered = 40,000 returned
+
+    Still short after the new plan  Unmet need  Note
+    B                                   29,000  out of reach
+
+    Old plan (amounts in KSh)
+    Stop  Kiosk          Arrive  Leave  Collect  Deliver  Carrying
+          Leave depot            08:00                           0
+       1  A               08:05  08:15   60,000             60,000
+       2  C               08:20  09:10            20,000    40,000
+          Back at depot   09:16                             40,000
+    0 at the start + 60,000 collected - 20,000 delivered = 40,000 returned
+
+              Stops  Distance (km)  Unmet need  Spare cash left  Lowest cash  Highest cash  Back at
+    Old plan      2            5.0      29,000                0            0        60,000    09:16
+    New plan      2            5.0      29,000                0            0        60,000    09:16
+
+    """
+
+  expect_plans(sheet, "--limit 100000 --shift 8:00-17:00", expected)
+}
+
+test "a good file isn't refused for characters that can't be seen in its headings" with scenarios {
+  sheet = """
+    name,\u{3000}Latitude,longitude,cash\u{a0},re\u{ad}serve,deposits,withdrawals\u{200e}
+    A,-1.28,36.83,90000,30000,,
+    B,-1.29,36.84,1000,30000,,
+    """
+
+  expect_plans(sheet, "--limit 100000", plans_for_a_and_b)
+}
+
+test "a heading that's repeated with a no-break space is still repeated" with scenarios {
+  sheet = """
+    name,latitude,longitude,cash,reserve,deposits,withdrawals,cash\u{a0}
+    A,-1.28,36.83,90000,30000,,,1000
+    """
+
+  with_tool(() => {
+    expect run_on(sheet, "--limit 100000")
+      == refused("k.csv: two columns have the same name, on line 1")
+  })
+}
