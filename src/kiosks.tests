@@ -2,14 +2,14 @@ import random
 
 const header = "name,latitude,longitude,cash,reserve,deposits,withdrawals\n"
 
-fn refusal(text: Str) -> Text {
-  _ = parse(text) catch e { return "{e}" }
+fn refusal(text: Str, uses_hours: Bool = false) -> Text {
+  _ = parse(text, uses_hours) catch e { return "{e}" }
   "accepted"
 }
 
 // What's read, wherever in the file it was.
-fn parse_without_lines(text: Str) -> List<Kiosk> {
-  parse(text).map(kiosk => Kiosk { ..kiosk, line: 0 })
+fn parse_without_lines(text: Str, uses_hours: Bool = false) -> List<Kiosk> {
+  parse(text, uses_hours).map(kiosk => Kiosk { ..kiosk, line: 0 })
 }
 
 test "a row is read" {
@@ -299,7 +299,7 @@ const invisible: List<Text> = [
   "\u{feff}",
 ]
 
-const spaces: List<Text> = [" ", "  ", "\t", "\n", "\u{a0}", "\u{202f}", " \u{200e} "]
+const spaces: List<Text> = [" ", "  ", "\t", "\n", "\u{a0}", "\u{202f}", "\u{3000}", " \u{200e} "]
 
 // A quoted cell that reads as `name`, with invisible marks throughout, and any kind of spaces.
 fn disguised(name: Str, edit rng: random.Rng) -> Text {
@@ -438,4 +438,41 @@ test "opens or closes can't be given twice, unless hours aren't used" {
   text = with_columns(each("opens, Opens", "CLOSES,closes"), "9:00,9:00")
   expect parse(text, uses_hours: true) fails csv.ParseError { line: 1, kind: :duplicate_column }
   expect parse(text) == parse("{header}A,0,0,1,1,,")
+}
+
+fn table_with_hours(seed: u64) -> List<List<Text>> {
+  hours: List<List<Text>> = [["opens", "closes"], ["6:00", "8:15"], ["9:00", ""], ["", "17:00"]]
+  rows = shuffled_table("Ann", seed)
+  List.filled_by(rows.size, at => hours[at][..1] + rows[at] + hours[at][1..])
+}
+
+test "headings are read as a person would read them" (seed: u64, uses_hours: Bool) {
+  var rng = random.new(seed), rows = table_with_hours(seed)
+  expected = parse_without_lines(as_csv(rows), uses_hours)
+  for edit heading in rows[0] {
+    heading =
+      disguised(if rng.chance(0.5) { heading } else { " {heading.upper_ascii()} " }, edit rng)
+  }
+
+  expect parse_without_lines(as_csv(rows), uses_hours) == expected
+}
+
+test "two used headings are repeated just when a person would read the same one" (seed: u64) {
+  var rng = random.new(seed)
+  rows = table_with_hours(seed)
+  for heading in used_headings + ["opens", "closes"] {
+    for again in [" {heading} ", "{heading[..2]} {heading[2..]}", "{heading}."] {
+      var wider = copy rows
+      for number, edit row in wider {
+        row.push(if number == 0 { disguised(again, edit rng) } else { "7" })
+      }
+
+      expect refusal(as_csv(wider), uses_hours: true)
+        == if again.trim() == heading {
+          "two columns have the same name, on line 1"
+        } else {
+          "accepted"
+        }
+    }
+  }
 }
