@@ -26,6 +26,7 @@
 11. With `--round`, every amount that's collected or delivered, in both plans, is a multiple of it.
 12. `--round 1` gives the same plans as no `--round`.
 13. Cells missing from the end of a row never let ditto marks hide a kiosk.
+14. An invisible mark in a heading, or a space around it, never changes a plan.
 
 ## Other rules
 - Plans rank by unmet need, then spare cash left, then distance. A kilometre has no price, so the new
@@ -55,7 +56,8 @@
 - The same input always gives the same plans.
 - Names are the same if they differ only in case, in invisible marks, in the spaces around them, or in
   the kind or number of spaces between two words. A name that shows nothing is blank.
-- Headings may be in any case, with spaces around them. One that's used and given twice is refused.
+- Headings may be in any case, with invisible marks in them and spaces of any kind around them. Two
+  that are used, and are the same but for those, are refused as repeated.
 - Other columns are ignored, whatever their headings and however often those appear. The file still
   has to be valid CSV, so a heading with a quote in it has to be quoted.
 - Blank rows are ignored. Every other row is taken for a kiosk, even if it only has something in a

@@ -174,7 +174,7 @@ fn may_hide_a_place(heading: Str, headings: [Text]) -> Bool {
   })
 }
 
-fn column_name(heading: Str) -> Text { heading.trim().lower_ascii() }
+fn column_name(heading: Str) -> Text { as_seen(heading).lower_ascii() }
 
 // The named reader refuses any heading that's repeated, before it can be told which ones matter. So
 // it's given "0:Phone" and "8:Phone", and `name_columns` takes the numbers off again.
