@@ -894,3 +894,42 @@ test "a heading that's repeated with a no-break space is still repeated" with sc
       == refused("k.csv: two columns have the same name, on line 1")
   })
 }
+
+const no_opens = "cashrun: k.csv: no opens column, so every kiosk is taken to open at 0:00\n"
+const no_closes = "cashrun: k.csv: no closes column, so every kiosk is taken to close at 24:00\n"
+
+test "a misspelt heading for the hours isn't guessed, and the user is told" with scenarios {
+  sheet = """
+    name,latitude,longitude,cash,reserve,deposits,withdrawals,opens,closing
+    A,-1.28,36.83,90000,30000,,,,
+    B,-1.29,36.84,1000,30000,,,6:00,8:15
+    """
+
+  expected = """
+    New plan (amounts in KSh)
+    Stop  Kiosk          Arrive  Leave  Collect  Deliver  Carrying
+          Leave depot            08:00                           0
+       1  A               08:05  08:15   60,000             60,000
+       2  B               08:20  08:30            29,000    31,000
+          Back at depot   08:38                             31,000
+    0 at the start + 60,000 collected - 29,000 delivered = 31,000 returned
+
+    Old plan (amounts in KSh)
+    Stop  Kiosk          Arrive  Leave  Collect  Deliver  Carrying
+          Leave depot            08:00                           0
+       1  A               08:05  08:15   60,000             60,000
+       2  B               08:20  08:30            29,000    31,000
+          Back at depot   08:38                             31,000
+    0 at the start + 60,000 collected - 29,000 delivered = 31,000 returned
+
+              Stops  Distance (km)  Unmet need  Spare cash left  Lowest cash  Highest cash  Back at
+    Old plan      2            5.7           0                0            0        60,000    08:38
+    New plan      2            5.7           0                0            0        60,000    08:38
+
+    """
+
+  with_tool(() => {
+    expect run_on(sheet, "--limit 100000 --shift 8:00-17:00")
+      == CommandResult { stdout: expected, stderr: no_closes }
+  })
+}
