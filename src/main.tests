@@ -933,3 +933,43 @@ test "a misspelt heading for the hours isn't guessed, and the user is told" with
       == CommandResult { stdout: expected, stderr: no_closes }
   })
 }
+
+// Early shuts before the courier can get there, and Late opens after the shift.
+fn sheet_with_hours(opens: Str, closes: Str) -> Text {
+  """
+    name,latitude,longitude,cash,reserve,deposits,withdrawals,{closes},{opens}
+    Early,-1.28,36.83,90000,30000,,,7:00,
+    Late,-1.29,36.84,50000,30000,,,,18:00
+    """
+}
+
+test "a shift keeps a column's hours or says that it's missing, whatever its heading"
+    with scenarios {
+  opens = each("opens", "\u{200b}OPENS\u{a0}", "open", "opens at", "")
+  closes = each("closes", " Clo\u{ad}ses", "closing", "c1oses", "")
+  with_tool(() => {
+    result = run_from_nairobi(sheet_with_hours(opens, closes), "--shift 8:00-17:00")
+    expect result.exit_code == 0
+    expect result.stderr
+      == (if result.stdout.contains("Late") { no_opens } else { "" })
+        + (if result.stdout.contains("Early") { no_closes } else { "" })
+  })
+}
+
+test "nothing is said of blank hours, or without a shift, or if there are no plans" with scenarios {
+  blank = sheet_with_hours("opens", "closes").replace("7:00", "").replace("18:00", "")
+  with_tool(() => {
+    expect run_from_nairobi(blank, "--shift 8:00-17:00").stderr == ""
+    expect run_from_nairobi(two_kiosks) == CommandResult { stdout: two_kiosks_plans }
+    expect run_from_nairobi(two_kiosks, "--shift 8:00-17:00 --radius 1")
+      == too_far(2, "1.850", radius: "1")
+  })
+}
+
+test "nothing is said of missing hours if the old planner fails" with scenarios {
+  legacy.OldPlanner.plan.answer_next(:malformed)
+  with_tool(() => {
+    expect run_from_nairobi(two_kiosks, "--shift 8:00-17:00")
+      == CommandResult { exit_code: 1, stderr: "cashrun: the old planner gave no usable answer\n" }
+  })
+}
