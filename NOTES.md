@@ -27,6 +27,7 @@
 12. `--round 1` gives the same plans as no `--round`.
 13. Cells missing from the end of a row never let ditto marks hide a kiosk.
 14. An invisible mark in a heading, or a space around it, never changes a plan.
+15. With a shift, the user is told if either column of hours is missing.
 
 ## Other rules
 - Plans rank by unmet need, then spare cash left, then distance. A kilometre has no price, so the new
@@ -78,4 +79,6 @@
 - Time has no price. The courier leaves at the start of the shift even if that means waiting, and a
   plan isn't better for being back sooner.
 - A time in the file may have spaces around it. Neither a shift nor a kiosk's hours can pass midnight.
+- The lines about missing hours are written just before the plans. So a run that's refused, or whose old
+  planner fails, has none, but one whose output can't be written has them.
 - With a shift, every kiosk's hours are checked, even if it needs no visit.

@@ -22,6 +22,14 @@ pub data Kiosk {
   hours: Hours = all_day,
 }
 
+pub table HoursColumn | warning: LogLine {
+  opens               | "no opens column, so every kiosk is taken to open at 0:00"
+  closes              | "no closes column, so every kiosk is taken to close at 24:00"
+}
+
+// `missing_hours` has the columns of hours that were looked for, and that the file lacks.
+pub data Sheet { kiosks: List<Kiosk>, missing_hours: List<HoursColumn> }
+
 pub data InvalidRow { line: Int, problem: Problem }
 
 pub table Problem | message: LogLine {
@@ -70,7 +78,7 @@ data Row {
 Row is csv.Csv
 
 // Unless `uses_hours` is true, the columns opens and closes are ignored like any others.
-pub fn parse(text: Str, uses_hours: Bool = false) -> List<Kiosk> {
+pub fn parse(text: Str, uses_hours: Bool = false) -> Sheet {
   rows = with_blank_rows_emptied(text)
   refuse_hidden_rows(rows)
   numbered = with_headings_numbered(rows)
@@ -91,7 +99,9 @@ pub fn parse(text: Str, uses_hours: Bool = false) -> List<Kiosk> {
   }
 
   if kiosks.is_empty() { fail NoKiosks {} }
-  kiosks
+
+  missing_hours = HoursColumn.all.filter(column => uses_hours and not reader.names.has(column.name))
+  Sheet { kiosks, missing_hours }
 }
 
 // A slip in a latitude or a longitude could send the courier across the country.

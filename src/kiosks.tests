@@ -9,11 +9,11 @@ fn refusal(text: Str, uses_hours: Bool = false) -> Text {
 
 // What's read, wherever in the file it was.
 fn parse_without_lines(text: Str, uses_hours: Bool = false) -> List<Kiosk> {
-  parse(text, uses_hours).map(kiosk => Kiosk { ..kiosk, line: 0 })
+  parse(text, uses_hours).kiosks.map(kiosk => Kiosk { ..kiosk, line: 0 })
 }
 
 test "a row is read" {
-  expect parse("{header} Kibera ,-1.5,36.75,900,200,10; 20,30;40\n") == [
+  expect parse("{header} Kibera ,-1.5,36.75,900,200,10; 20,30;40\n").kiosks == [
     Kiosk {
       line: 2,
       name: "Kibera",
@@ -28,20 +28,20 @@ test "a row is read" {
 test "a spreadsheet's headings, extra columns and blank rows are accepted" {
   kiosks = parse(
     "Owner, Name,Cash,Reserve,Latitude,Longitude,Deposits,Withdrawals\r\n,,,,,,,\r\nAnn,A,9,2,0,36,,\r\n"
-  )
+  ).kiosks
   expect kiosks.map(kiosk => (kiosk.cash, kiosk.reserve, kiosk.history.size)) == [(9, 2, 0)]
 }
 
 test "a blank row is ignored wherever it is, and still counts as a line" {
   blank = each("", "  ", ",,", ",,,,,,", " ,\t,,,,,,,,")
   text = "{each("", "\u{feff}")}{blank}\r\n{header}{blank}\nA,0,0,1,1,,\n{blank}"
-  expect parse(text).map(kiosk => kiosk.name) == ["A"]
+  expect parse(text).kiosks.map(kiosk => kiosk.name) == ["A"]
   expect parse("{text}\na,0,0,1,1,,") fails InvalidRow { line: 6, problem: :repeated_name }
 }
 
 test "a blank row may have quotes" {
-  expect parse(header + `"","","","","",""," "` + "\nA,0,0,1,1,,").size == 1
-  expect parse(`"","","","","","",""` + "\n{header}A,0,0,1,1,,").size == 1
+  expect parse(header + `"","","","","",""," "` + "\nA,0,0,1,1,,").kiosks.size == 1
+  expect parse(`"","","","","","",""` + "\n{header}A,0,0,1,1,,").kiosks.size == 1
 }
 
 const blank_cells: List<Text> = ["", " ", "\t", "\u{a0}", `""`, `" "`, "\"\n\"", "\" \r\n\r\n\""]
@@ -108,8 +108,8 @@ test "wherever two stray quotes are, every kiosk is read or the file is refused"
       var damaged = copy rows
       damaged[opened / 8][opened % 8].insert(0, "\"")
       damaged[closed / 8][closed % 8].add("\"")
-      kiosks = parse(as_csv(damaged)) catch _ { continue }
-      expect kiosks.map(kiosk => kiosk.name) == ["Gikomba", "Kibera", "Kayole"]
+      sheet = parse(as_csv(damaged)) catch _ { continue }
+      expect sheet.kiosks.map(kiosk => kiosk.name) == ["Gikomba", "Kibera", "Kayole"]
     }
   }
 }
@@ -222,7 +222,7 @@ test "columns that aren't used change nothing, whatever their headings" (
 
 test "a heading may have several lines, with commas and numbers" {
   years = quoted("Audited in\n2019,2020,2021,2022,2023,2024,2025,2026")
-  expect parse("{header.trim()},{years}\nA,0,0,1,1,,,yes").size == 1
+  expect parse("{header.trim()},{years}\nA,0,0,1,1,,,yes").kiosks.size == 1
 }
 
 test "a heading is taken for a kiosk's row just when it has a kiosk's place" (seed: u64) {
@@ -236,7 +236,7 @@ test "a heading is taken for a kiosk's row just when it has a kiosk's place" (se
     text = "{rows[0].join(",")},{last_heading}\n{rows[2].join(",")},"
 
     if heading is "latitude" | "longitude" {
-      expect parse(text).map(kiosk => kiosk.name) == ["Kibera"]
+      expect parse(text).kiosks.map(kiosk => kiosk.name) == ["Kibera"]
     } else {
       expect parse(text) fails InvalidRow { line: 1, problem: :hidden_row }
     }
@@ -331,7 +331,7 @@ test "two rows are one kiosk just when a person would read the same name" (seed:
       } else if first == second {
         expect parse(text) fails InvalidRow { problem: :repeated_name, .. }
       } else {
-        expect parse(text).size == 2
+        expect parse(text).kiosks.size == 2
       }
     }
   }
@@ -347,7 +347,7 @@ test "a name that shows nothing is blank" (seed: u64) {
 }
 
 test "a history of spaces is no history" {
-  expect parse("{header}A,0,0,1,1, , ")[0].history.is_empty()
+  expect parse("{header}A,0,0,1,1, , ").kiosks[0].history.is_empty()
 }
 
 test "a row or a heading that could be misread is refused" {
@@ -403,7 +403,7 @@ fn with_columns(headings: Str, cells: Str) -> Text {
 }
 
 fn hours_read(headings: Str, cells: Str) -> Text {
-  "{parse(with_columns(headings, cells), uses_hours: true)[0].hours}"
+  "{parse(with_columns(headings, cells), uses_hours: true).kiosks[0].hours}"
 }
 
 test hours_read {

@@ -6,7 +6,7 @@ import cli
 import io
 import system
 import ./days { Courier, Unit }
-import ./kiosks { Kiosk, Shillings }
+import ./kiosks { Sheet, Shillings }
 import ./legacy
 import ./places { Place, Radius }
 import ./plans { Plan }
@@ -57,7 +57,7 @@ claim before legacy.old_plan(planned, courier) {
     courier.limit == options.limit
       and courier.starting_cash == options.start
       and identical(courier.depot, options.depot)
-  } and any kiosks.parse returned parsed { identical(planned, parsed) }
+  } and any kiosks.parse returned parsed { identical(planned, parsed.kiosks) }
 }
 
 // The report is given the old planner's plan, trimmed if there's a shift or a unit to round to, and
@@ -123,7 +123,7 @@ claim before report.of_plans(old_plan, new_plan) {
 claim before kiosks.refuse_beyond(checked, depot, radius) {
   any cli.read<Options>(_, _, _, _, _) returned options {
     identical(depot, options.depot) and radius == options.radius
-  } and any kiosks.parse returned parsed { identical(checked, parsed) }
+  } and any kiosks.parse returned parsed { identical(checked, parsed.kiosks) }
 }
 
 claim before io.write_stdout(output) {
@@ -132,19 +132,19 @@ claim before io.write_stdout(output) {
 
 data Failure { exit_code: u8, message: Text }
 
-fn read_kiosks(file: cli.File, uses_hours: Bool) -> List<Kiosk> {
+fn read_sheet(file: cli.File, uses_hours: Bool) -> Sheet {
   text = io.read_text(file.path()) catch e { fail Failure { exit_code: 2, message: e.unquoted() } }
   kiosks.parse(text, uses_hours) catch e { fail Failure { exit_code: 2, message: "{file}: {e}" } }
 }
 
 fn run(options: Options) {
   courier = Courier { depot: options.depot, starting_cash: options.start, limit: options.limit }
-  all_kiosks = read_kiosks(options.kiosks, uses_hours: options.shift is not none)
-  kiosks.refuse_beyond(all_kiosks, options.depot, options.radius) catch e {
+  sheet = read_sheet(options.kiosks, uses_hours: options.shift is not none)
+  kiosks.refuse_beyond(sheet.kiosks, options.depot, options.radius) catch e {
     fail Failure { exit_code: 2, message: "{options.kiosks}: {e}" }
   }
 
-  whole_run = legacy.old_plan(all_kiosks, courier) catch e {
+  whole_run = legacy.old_plan(sheet.kiosks, courier) catch e {
     fail Failure { exit_code: 1, message: "{e}" }
   }
 
@@ -154,7 +154,12 @@ fn run(options: Options) {
     whole_run.trimmed(options.courier_shift(), options.round)
   }
 
-  io.write_stdout(report.of_plans(old_plan, search.improve(old_plan))) catch e {
+  output = report.of_plans(old_plan, search.improve(old_plan))
+  for column in sheet.missing_hours {
+    Log.line("cashrun: {system.unquoted_line("{options.kiosks}")}: {column.warning}")
+  }
+
+  io.write_stdout(output) catch e {
     fail Failure { exit_code: 3, message: "the output is incomplete: {e}" }
   }
 }

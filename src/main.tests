@@ -244,9 +244,12 @@ fn run_on(sheet: Str, options: Str) -> CommandResult {
   run_command("k.csv --depot -1.2864,36.8172 {options}")
 }
 
-fn expect_plans(sheet: Str, options: Str, expected: Str) {
+const no_opens = "cashrun: k.csv: no opens column, so every kiosk is taken to open at 0:00\n"
+const no_closes = "cashrun: k.csv: no closes column, so every kiosk is taken to close at 24:00\n"
+
+fn expect_plans(sheet: Str, options: Str, expected: Str, warnings: Str = "") {
   with_tool(() => {
-    expect run_on(sheet, options) == CommandResult { stdout: expected }
+    expect run_on(sheet, options) == CommandResult { stdout: expected, stderr: warnings }
   })
 }
 
@@ -403,7 +406,12 @@ test "small kiosks nearby are given up for a large pair further off" with scenar
 
     """
 
-  expect_plans(sheet, "--limit 200000 --start 0 --shift 08:00-09:30", expected)
+  expect_plans(
+    sheet,
+    "--limit 200000 --start 0 --shift 08:00-09:30",
+    expected,
+    no_opens + no_closes,
+  )
 }
 
 test "the new plan gets to a kiosk before it closes, and waits for another to open" with scenarios {
@@ -703,7 +711,12 @@ test "--round works with a shift" with scenarios {
 
     """
 
-  expect_plans(sheet, "--limit 100000 --start 0 --shift 08:00-08:50 --round 1000", expected)
+  expect_plans(
+    sheet,
+    "--limit 100000 --start 0 --shift 08:00-08:50 --round 1000",
+    expected,
+    no_opens + no_closes,
+  )
 }
 
 test "--round never takes a kiosk below its reserve" with scenarios {
@@ -895,9 +908,6 @@ test "a heading that's repeated with a no-break space is still repeated" with sc
   })
 }
 
-const no_opens = "cashrun: k.csv: no opens column, so every kiosk is taken to open at 0:00\n"
-const no_closes = "cashrun: k.csv: no closes column, so every kiosk is taken to close at 24:00\n"
-
 test "a misspelt heading for the hours isn't guessed, and the user is told" with scenarios {
   sheet = """
     name,latitude,longitude,cash,reserve,deposits,withdrawals,opens,closing
@@ -928,10 +938,7 @@ test "a misspelt heading for the hours isn't guessed, and the user is told" with
 
     """
 
-  with_tool(() => {
-    expect run_on(sheet, "--limit 100000 --shift 8:00-17:00")
-      == CommandResult { stdout: expected, stderr: no_closes }
-  })
+  expect_plans(sheet, "--limit 100000 --shift 8:00-17:00", expected, no_closes)
 }
 
 // Early shuts before the courier can get there, and Late opens after the shift.
