@@ -980,3 +980,16 @@ test "nothing is said of missing hours if the old planner fails" with scenarios 
       == CommandResult { exit_code: 1, stderr: "cashrun: the old planner gave no usable answer\n" }
   })
 }
+
+test "a name that's typed again with a phone's apostrophe is repeated" with scenarios {
+  sheet = """
+    name,latitude,longitude,cash,reserve,deposits,withdrawals
+    Murang'a,-1.28,36.83,90000,30000,,
+    Murang\u{2019}a,-1.28,36.83,90000,30000,,
+    """
+
+  with_tool(() => {
+    expect run_on(sheet, "--limit 100000")
+      == refused("k.csv: line 3: an earlier kiosk has the same name")
+  })
+}
