@@ -337,6 +337,27 @@ test "two rows are one kiosk just when a person would read the same name" (seed:
   }
 }
 
+test "five marks are the same in a name, which is kept as written, and no others are" (seed: u64) {
+  var rng = random.new(seed)
+  same: List<Text> = ["'", "`", "\u{2bc}", "\u{2018}", "\u{2019}"]
+  marks = same + ["", "-", "''", "\u{b4}", "\u{2bb}", "\u{2032}", "\u{201d}"]
+  for first in marks {
+    for second in marks {
+      // Each of a name's marks may have been typed differently.
+      upper = "Ng{same[rng.below(same.size)]}ang{first}a"
+      lower = "NG{same[rng.below(same.size)]}ANG{second}A"
+      text = "{header}{upper},0,0,1,1,,\n{disguised(lower, edit rng)},0,0,1,1,,"
+
+      if first == second or (same.has(first) and same.has(second)) {
+        expect parse(text) fails InvalidRow { line: 3, problem: :repeated_name }
+      } else {
+        kiosks = parse(text).kiosks
+        expect kiosks.size == 2 and kiosks[0].name == upper
+      }
+    }
+  }
+}
+
 test "a name that shows nothing is blank" (seed: u64) {
   var rng = random.new(seed)
   name = disguised(each("", " "), edit rng)
