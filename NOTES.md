@@ -55,8 +55,7 @@
   kilometre, with a half rounded up.
 - If no better plan is found, the new plan is the old one.
 - The same input always gives the same plans.
-- Names are the same if they differ only in case, in invisible marks, in the spaces around them, or in
-  the kind or number of spaces between two words. A name that shows nothing is blank.
+- A name that shows nothing is blank.
 - Headings may be in any case, with invisible marks in them and spaces of any kind around them. Two
   that are used, and are the same but for those, are refused as repeated.
 - Other columns are ignored, whatever their headings and however often those appear. The file still

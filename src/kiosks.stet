@@ -221,9 +221,16 @@ fn as_seen(text: Str) -> Text {
   unicode.trim(visible)
 }
 
-// A name without what a reader wouldn't notice: its case, invisible marks, and the kind or number
-// of its spaces.
-fn name_as_read(name: Str) -> Text { unicode.name_key(unicode.words(as_seen(name)).join(" ")) }
+// A name without what a reader wouldn't notice: its case, invisible marks, the kind or number of
+// its spaces, and the kind of its apostrophes.
+fn name_as_read(name: Str) -> Text {
+  var key = ""
+  for char in unicode.name_key(unicode.words(as_seen(name)).join(" ")).chars {
+    key.push_char(if char is '`' | '\u{2bc}' | '\u{2018}' | '\u{2019}' { '\'' } else { char })
+  }
+
+  key
+}
 
 fn read_kiosk(reader: csv.Reader, uses_hours: Bool) -> Kiosk {
   var kiosk = reader.decode<Row>().kiosk(reader.line)
