@@ -1,5 +1,6 @@
 // Looks for a better order than the old planner's.
 import random
+import ./days { Day }
 import ./fitting
 import ./plans { Plan, is_better, moved_cash_is_not_left }
 import ./shifts { Shift }
@@ -37,13 +38,7 @@ fn best_within(shift: Shift, old_plan: Plan) -> List<Size> {
     and every site in result { site < old_plan.day.sites.size }
 
   var given: List<List<Size>> = [old_plan.stops.map(stop => stop.site)]
-
-  // The route that ignores time is hard to beat if most of it fits, and not worth finding
-  // otherwise.
-  visits = old_plan.day.sites.count(site => site.full_amount() != 0)
-  if visits * shift.stop_minutes <= 2 * (shift.hours.end - shift.hours.start) {
-    given.push(best_route(old_plan))
-  }
+  if is_worth_ignoring_time(old_plan.day, shift) { given.push(best_route(old_plan)) }
 
   order = fitting.best_route(old_plan.day, shift, given).order
   for at, site in order {
@@ -53,6 +48,12 @@ fn best_within(shift: Shift, old_plan: Plan) -> List<Size> {
   }
 
   order
+}
+
+// The route that ignores time is hard to beat if most of it fits, and not worth finding otherwise.
+fn is_worth_ignoring_time(day: Frozen<Day>, shift: Shift) -> Bool {
+  visits = day.sites.count(site => site.full_amount() != 0)
+  visits * shift.stop_minutes <= 2 * (shift.hours.end - shift.hours.start)
 }
 
 fn best_route(old_plan: Plan) -> List<Size> {

@@ -1,6 +1,7 @@
-import ./days { Day, Site }
+import ./days { Site }
 import ./kiosks { Kiosk }
 import ./places { Place }
+import ./shifts { Hours }
 import ./samples { busy_day, courier, day, kiosk, shift, timed }
 
 fn sites(plan: Plan) -> List<Size> { plan.stops.map(stop => stop.site) }
@@ -246,4 +247,52 @@ test "a kiosk that's only reached in time through another keeps its place" {
   ])
   expect not Plan.new(today).can_reach(1)
   expect improve(Plan.new(today)).unmet() == 0
+}
+
+// 600 kiosks that all need a visit, shared among this many places in a square around the depot.
+fn large_day(places: Size, degrees_wide: F64, seed: u64) -> Frozen<Day> {
+  var rng = random.new(seed)
+  spots = List.filled_by(places, _ => Place {
+    latitude: (rng.float() - 0.5) * degrees_wide,
+    longitude: (rng.float() - 0.5) * degrees_wide,
+  })
+
+  sites =
+    List.filled_by(600, at => Site { kiosk: samples.kiosk_at(spots[at % places], 1), estimate: 1 })
+  Frozen.of(Day { courier: courier(0, 1000), sites })
+}
+
+// How many stops of 0 minutes a courier makes, by always going to the nearest kiosk that fits.
+fn stops_nearest_first(today: Day, shift: Shift) -> Int {
+  var waiting = today.sites.map(site => site.kiosk.place)
+  var here = today.courier.depot, now: Int = shift.hours.start, stops = 0
+  while waiting.find_min_by(place => here.metres_to(place)) is some(nearest) {
+    next = waiting.swap_remove(nearest)
+    arrive = now + minutes_between(here, next, shift)
+    if arrive + minutes_between(next, today.courier.depot, shift) > shift.hours.end { continue }
+
+    (here, now, stops) = (next, arrive, stops + 1)
+  }
+
+  stops
+}
+
+test "with stops of 0 minutes, a large day's slow search runs if half fit, and not if few do" {
+  set_time_limit(120s)
+  places = each(3, 30, 300, 600)
+  degrees_wide = each(0.0, 0.01, 0.25)
+  (minutes, speed) = each((20, 20), (60, 200), (400, 20), (1440, 1), (1440, 200))
+  hours = Shift { ..shift(minutes, stop_minutes: 0), speed }
+  today = timed(large_day(places, degrees_wide, 1), hours)
+
+  stops = stops_nearest_first(today, hours)
+  if stops >= 300 { expect is_worth_ignoring_time(today, hours) }
+  if stops < 100 { expect not is_worth_ignoring_time(today, hours) }
+}
+
+test "kiosks that are shut all shift don't count as fitting it" {
+  hours = Shift { hours: Hours { start: 480, end: 1440 }, speed: 20, stop_minutes: 0 }
+  (shut, expected) = each((300, true), (301, false))
+  today = timed(large_day(600, 0.01, 1), hours, List.filled_by(shut, site => (Size(site), 0, 420)))
+  expect is_worth_ignoring_time(today, hours) == expected
 }
