@@ -2,6 +2,7 @@
 import random
 import ./days { Day }
 import ./fitting
+import ./places { Place }
 import ./plans { Plan, is_better, moved_cash_is_not_left }
 import ./shifts { Shift }
 import ./stretches { Network, Score }
@@ -50,10 +51,40 @@ fn best_within(shift: Shift, old_plan: Plan) -> List<Size> {
   order
 }
 
+// The search that ignores time takes a second or two for this many kiosks, and minutes for 5,000.
+const few_visits = 500
+
 // The route that ignores time is hard to beat if most of it fits, and not worth finding otherwise.
 fn is_worth_ignoring_time(day: Frozen<Day>, shift: Shift) -> Bool {
   visits = day.sites.count(site => site.full_amount() != 0)
-  visits * shift.stop_minutes <= 2 * (shift.hours.end - shift.hours.start)
+  minutes = shift.hours.end - shift.hours.start
+  if shift.stop_minutes > 0 { return visits * shift.stop_minutes <= 2 * minutes }
+  if visits <= few_visits { return true }
+
+  // The stops take no time, so it's the driving that limits them.
+  drives = least_drives(day, shift).sorted_by(drive => drive)
+  half = visits.ceil_div(2)
+  half <= drives.size and drives[..half].sum() <= F64(minutes)
+}
+
+// For each kiosk that needs a visit and is within reach, the fewest minutes that it could take to
+// drive there from another place. The kiosks at one place share that drive.
+fn least_drives(day: Frozen<Day>, shift: Shift) -> List<F64> {
+  at_depot = Plan.new(day)
+  var places = List<Place>()
+  for at, site in day.sites {
+    if site.full_amount() != 0 and at_depot.can_reach(at) { places.push(site.kiosk.place) }
+  }
+
+  places.map(place => {
+    var nearest = place.metres_to(day.courier.depot), sharing = 0
+    for other in places {
+      metres = place.metres_to(other)
+      if metres == 0 { sharing += 1 } else { nearest = min(nearest, metres) }
+    }
+
+    F64(shift.minutes_to_drive(nearest)) / F64(sharing)
+  })
 }
 
 fn best_route(old_plan: Plan) -> List<Size> {

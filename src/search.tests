@@ -1,6 +1,5 @@
 import ./days { Site }
 import ./kiosks { Kiosk }
-import ./places { Place }
 import ./shifts { Hours }
 import ./samples { busy_day, courier, day, kiosk, shift, timed }
 
