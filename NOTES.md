@@ -1,12 +1,5 @@
 # Notes
 
-## Open question
-- May `--round` take a kiosk below its reserve? The ticket rounds spare cash to the nearest multiple,
-  but SPEC.md says that no collection leaves a kiosk below its reserve. A kiosk with 52,600 in cash, a
-  reserve of 30,000 and no history can spare 22,600, and collecting 23,000 would leave it 29,600. The
-  ticket allows a little more than was estimated, but doesn't mention the reserve, so the reserve is
-  kept. In just that case, the spare cash is rounded down, here to 22,000.
-
 ## Rules that must always hold
 1. The courier's cash never falls below zero or exceeds the insured limit.
 2. Starting cash plus collections minus deliveries equals the cash returned, to the shilling.
