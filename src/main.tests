@@ -58,6 +58,42 @@ test "both plans are printed" with scenarios {
   })
 }
 
+test "a kiosk gives only what it holds now, and gets nothing if deposits will make it up"
+    with scenarios {
+  // Gikomba expects to gain cash, and so does Pangani, which is below its reserve.
+  sheet = """
+    name,latitude,longitude,cash,reserve,deposits,withdrawals
+    Gikomba,-1.2833,36.8389,70000,30000,90000;80000;100000,40000;30000;20000
+    Mathare,-1.261,36.858,35000,30000,10000;10000;10000,20000;40000;50000
+    Pangani,-1.268,36.836,25000,30000,30000;40000,10000;10000
+    """
+
+  expected = """
+    New plan (amounts in KSh)
+    Stop  Kiosk          Collect  Deliver  Carrying
+          Leave depot                             0
+       1  Gikomba         40,000             40,000
+       2  Mathare                  26,667    13,333
+          Back at depot                      13,333
+    0 at the start + 40,000 collected - 26,667 delivered = 13,333 returned
+
+    Old plan (amounts in KSh)
+    Stop  Kiosk          Collect  Deliver  Carrying
+          Leave depot                             0
+       1  Gikomba         40,000             40,000
+       2  Mathare                  26,667    13,333
+          Back at depot                      13,333
+    0 at the start + 40,000 collected - 26,667 delivered = 13,333 returned
+
+              Stops  Distance (km)  Unmet need  Spare cash left  Lowest cash  Highest cash
+    Old plan      2           11.0           0                0            0        40,000
+    New plan      2           11.0           0                0            0        40,000
+
+    """
+
+  expect_plans(sheet, "--limit 100000 --start 0", expected)
+}
+
 test "bad input is refused" with scenarios {
   with_tool(() => {
     expect run_command("nothing.csv --depot 0,36 --limit 5")
@@ -230,6 +266,20 @@ test "a distant kiosk's line counts blank rows, and the lines inside a cell" wit
     """
 
   with_tool(() => { expect run_from_nairobi(sheet) == too_far(7, "288.722") })
+}
+
+test "any other mistake in the file is reported before a distant kiosk" with scenarios {
+  sheet = """
+    name,latitude,longitude,cash,reserve,deposits,withdrawals
+    A,1.28,36.83,90000,30000,,
+    B,-1.27,36.83,30000,30000,,
+    C,-1.29,36.84,1000,30000,5000;6000,7000
+    """
+
+  with_tool(() => {
+    expect run_on(sheet, "--limit 100000")
+      == refused("k.csv: line 4: deposits and withdrawals must cover the same number of days")
+  })
 }
 
 test "a slip in the depot is refused too" with scenarios {
@@ -525,6 +575,81 @@ test "a kiosk that's out of reach is noted, and its need is still unmet" with sc
   expect_plans(sheet, "--limit 100000 --start 10000 --shift 08:00-17:00", expected)
 }
 
+test "if nothing fits the shift, both plans are back at the starting time" with scenarios {
+  sheet = """
+    name,latitude,longitude,cash,reserve,deposits,withdrawals,opens,closes
+    Ngara,-1.274,36.823,90000,30000,,,10:00,
+    Kayole,-1.276,36.915,5000,30000,,,,
+    """
+
+  expected = """
+    New plan (amounts in KSh)
+    Stop  Kiosk          Arrive  Leave  Collect  Deliver  Carrying
+          Leave depot            08:00                      20,000
+          Back at depot   08:00                             20,000
+    20,000 at the start + 0 collected - 0 delivered = 20,000 returned
+
+    Still short after the new plan  Unmet need  Note
+    Kayole                              25,000  out of reach
+
+    Old plan (amounts in KSh)
+    Stop  Kiosk          Arrive  Leave  Collect  Deliver  Carrying
+          Leave depot            08:00                      20,000
+          Back at depot   08:00                             20,000
+    20,000 at the start + 0 collected - 0 delivered = 20,000 returned
+
+              Stops  Distance (km)  Unmet need  Spare cash left  Lowest cash  Highest cash  Back at
+    Old plan      0            0.0      25,000           60,000       20,000        20,000    08:00
+    New plan      0            0.0      25,000           60,000       20,000        20,000    08:00
+
+    """
+
+  expect_plans(sheet, "--limit 100000 --start 20000 --shift 08:00-09:00", expected)
+}
+
+test "with stops of 0 minutes, two kiosks at one place are served in the same minute"
+    with scenarios {
+  sheet = """
+    name,latitude,longitude,cash,reserve,deposits,withdrawals
+    Ngara,-1.274,36.823,36000,30000,,
+    Gikomba East,-1.2833,36.8389,10000,30000,,
+    Gikomba West,-1.2833,36.8389,80000,30000,,
+    Kibera,-1.3133,36.7878,21000,30000,,
+    """
+
+  expected = """
+    New plan (amounts in KSh)
+    Stop  Kiosk          Arrive  Leave  Collect  Deliver  Carrying
+          Leave depot            08:00                           0
+       1  Gikomba West    08:08  08:08   50,000             50,000
+       2  Gikomba East    08:08  08:08            20,000    30,000
+          Back at depot   08:16                             30,000
+    0 at the start + 50,000 collected - 20,000 delivered = 30,000 returned
+
+    Still short after the new plan  Unmet need  Note
+    Kibera                               9,000  out of reach
+
+    Old plan (amounts in KSh)
+    Stop  Kiosk          Arrive  Leave  Collect  Deliver  Carrying
+          Leave depot            08:00                           0
+       1  Ngara           08:05  08:05    6,000              6,000
+          Back at depot   08:10                              6,000
+    0 at the start + 6,000 collected - 0 delivered = 6,000 returned
+
+              Stops  Distance (km)  Unmet need  Spare cash left  Lowest cash  Highest cash  Back at
+    Old plan      1            3.0      29,000           50,000            0         6,000    08:10
+    New plan      2            4.9       9,000            6,000            0        50,000    08:16
+
+    """
+
+  expect_plans(
+    sheet,
+    "--limit 100000 --start 0 --shift 08:00-08:16 --stop-minutes 0",
+    expected,
+    no_opens + no_closes,
+  )
+}
+
 test "--round takes spare cash and shortages to the nearest multiple" with scenarios {
   sheet = """
     name,latitude,longitude,cash,reserve,deposits,withdrawals
@@ -757,6 +882,47 @@ test "--round never takes a kiosk below its reserve" with scenarios {
   expect_plans(sheet, "--limit 100000 --round 1000", expected)
 }
 
+test "spare cash that's rounded down for the reserve leaves no odd shillings to report"
+    with scenarios {
+  // Ngara has just 17,700 above its reserve. Eastleigh can spare as much, and holds more.
+  sheet = """
+    name,latitude,longitude,cash,reserve,deposits,withdrawals
+    Ngara,-1.274,36.823,47700,30000,,
+    Eastleigh,-1.275,36.85,60000,30000,1000,13300
+    Kayole,-1.276,36.915,3500,40000,,
+    """
+
+  expected = """
+    New plan (amounts in KSh)
+    Stop  Kiosk          Collect  Deliver  Carrying
+          Leave depot                             0
+       1  Ngara           17,000             17,000
+       2  Eastleigh       18,000             35,000
+       3  Kayole                   35,000         0
+          Back at depot                           0
+    0 at the start + 35,000 collected - 35,000 delivered = 0 returned
+
+    Still short after the new plan  Unmet need
+    Kayole                               2,000
+
+    Old plan (amounts in KSh)
+    Stop  Kiosk          Collect  Deliver  Carrying
+          Leave depot                             0
+       1  Ngara           17,000             17,000
+       2  Eastleigh       18,000             35,000
+       3  Kayole                   35,000         0
+          Back at depot                           0
+    0 at the start + 35,000 collected - 35,000 delivered = 0 returned
+
+              Stops  Distance (km)  Unmet need  Spare cash left  Lowest cash  Highest cash
+    Old plan      3           22.7       2,000                0            0        35,000
+    New plan      3           22.7       2,000                0            0        35,000
+
+    """
+
+  expect_plans(sheet, "--limit 100000 --start 0 --round 1000", expected)
+}
+
 test "a bad --round is refused, and so is a start or limit that it doesn't divide" with scenarios {
   (options, message) = each(
     ("--limit 50000 --start 10250 --round 500", "--start isn't a multiple of --round"),
@@ -835,6 +1001,88 @@ const plans_for_a_and_b = """
   New plan      2            5.7           0                0            0        60,000
 
   """
+
+test "a spreadsheet's blank rows are skipped, and a name is printed as it was written"
+    with scenarios {
+  sheet = "\u{feff},,,,,,\r\n"
+    + "Reserve,Cash,Name,Withdrawals,Deposits,Longitude,Latitude\r\n"
+    + "30000,90000,Murang\u{2019}a,,,36.83,-1.28\r\n"
+    + "\"\",\"\",\"\"\r\n\r\n"
+    + "30000,1000,Muranga,,,36.84,-1.29\r\n"
+
+  expected = """
+    New plan (amounts in KSh)
+    Stop  Kiosk          Collect  Deliver  Carrying
+          Leave depot                             0
+       1  Murang\u{2019}a        60,000             60,000
+       2  Muranga                  29,000    31,000
+          Back at depot                      31,000
+    0 at the start + 60,000 collected - 29,000 delivered = 31,000 returned
+
+    Old plan (amounts in KSh)
+    Stop  Kiosk          Collect  Deliver  Carrying
+          Leave depot                             0
+       1  Murang\u{2019}a        60,000             60,000
+       2  Muranga                  29,000    31,000
+          Back at depot                      31,000
+    0 at the start + 60,000 collected - 29,000 delivered = 31,000 returned
+
+              Stops  Distance (km)  Unmet need  Spare cash left  Lowest cash  Highest cash
+    Old plan      2            5.7           0                0            0        60,000
+    New plan      2            5.7           0                0            0        60,000
+
+    """
+
+  expect_plans(sheet, "--limit 100000 --start 0", expected)
+}
+
+test "a heading may have a second line of numbers" with scenarios {
+  sheet = """
+    name,latitude,longitude,cash,reserve,deposits,withdrawals,"Audited in
+    2019,2020,2021,2022,2023,2024,2025,2026"
+    Ngara,-1.274,36.823,55000,30000,,,yes
+    Kibera,-1.3133,36.7878,12000,30000,,,no
+    """
+
+  expected = """
+    New plan (amounts in KSh)
+    Stop  Kiosk          Collect  Deliver  Carrying
+          Leave depot                             0
+       1  Ngara           25,000             25,000
+       2  Kibera                   18,000     7,000
+          Back at depot                       7,000
+    0 at the start + 25,000 collected - 18,000 delivered = 7,000 returned
+
+    Old plan (amounts in KSh)
+    Stop  Kiosk          Collect  Deliver  Carrying
+          Leave depot                             0
+       1  Ngara           25,000             25,000
+       2  Kibera                   18,000     7,000
+          Back at depot                       7,000
+    0 at the start + 25,000 collected - 18,000 delivered = 7,000 returned
+
+              Stops  Distance (km)  Unmet need  Spare cash left  Lowest cash  Highest cash
+    Old plan      2           11.8           0                0            0        25,000
+    New plan      2           11.8           0                0            0        25,000
+
+    """
+
+  expect_plans(sheet, "--limit 100000 --start 0", expected)
+}
+
+test "stray quotes that share their cells with text can't hide a whole row" with scenarios {
+  sheet = """
+    name,latitude,longitude,cash,reserve,deposits,withdrawals,area
+    A,-1.28,36.83,90000,30000,,,Pangani
+    B,-1.27,36.83,30000,30000,,,"Ngara
+    C,-1.29,36.84,1000,30000,,,Ngara"
+    """
+
+  with_tool(() => {
+    expect run_on(sheet, "--limit 100000")
+      == refused("k.csv: line 3: a quote on this row takes in a later kiosk's row")
+  })
+}
 
 test "an address may have several lines" with scenarios {
   sheet = """
