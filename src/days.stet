@@ -1,5 +1,6 @@
 // What a cash run is planned from.
-import ./kiosks { Kiosk, Shillings, max_shillings }
+import ./kiosks { Kiosk }
+import ./money { Shillings, max_shillings }
 import ./places { Place }
 import ./shifts { Shift }
 

@@ -1,13 +1,9 @@
 // What's known about each kiosk, and how it's read from a CSV file.
 import csv
 import unicode
-import ./places { Latitude, Longitude, Place, Radius }
+import ./money { Shillings }
+import ./places { Latitude, Longitude, Place }
 import ./shifts { Hours, Time, all_day, read_time }
-
-// This is several times all the banknotes in Kenya. It keeps sums far from overflowing.
-pub const max_shillings = 1_000_000_000_000
-
-pub type Shillings = Int where 0 <= it <= max_shillings
 
 // The cash that customers paid in and took out on one past day.
 pub data Trade { deposits: Shillings, withdrawals: Shillings }
@@ -54,17 +50,6 @@ NoKiosks is Shown {
   fn text(self) -> LogLine { "there are no kiosks" }
 }
 
-pub data TooFar { line: Int, metres: Int, radius: Radius }
-
-// The distance is given to the metre, or one that's just beyond the radius would look equal to it.
-TooFar is Shown {
-  fn text(self) -> Text {
-    kilometres = "{(@metres / 1000).with_commas()}.{(@metres % 1000).zero_pad(3)}"
-    "line {@line}: this kiosk is {kilometres} km from the depot, and --radius is"
-      + " {@radius.with_commas()} km. Check its latitude and longitude, and --depot"
-  }
-}
-
 data Row {
   name: Text,
   latitude: Latitude,
@@ -102,26 +87,6 @@ pub fn parse(text: Str, uses_hours: Bool = false) -> Sheet {
 
   missing_hours = HoursColumn.all.filter(column => uses_hours and not reader.names.has(column.name))
   Sheet { kiosks, missing_hours }
-}
-
-// A slip in a latitude or a longitude could send the courier across the country.
-pub fn refuse_beyond(kiosks: [Kiosk], depot: Place, radius: Radius) {
-  claim succeeds == every kiosk in kiosks { depot.metres_to(kiosk.place) <= 1000 * radius }
-
-  // It's the first such kiosk that's blamed.
-  claim if fails TooFar(blamed) {
-    any at, kiosk in kiosks {
-      blamed.line == kiosk.line
-        and blamed.metres == depot.metres_to(kiosk.place)
-        and blamed.metres > 1000 * radius
-        and every earlier in kiosks[..at] { depot.metres_to(earlier.place) <= 1000 * radius }
-    }
-  }
-
-  for kiosk in kiosks {
-    metres = Int(depot.metres_to(kiosk.place))
-    if metres > 1000 * radius { fail TooFar { line: kiosk.line, metres, radius } }
-  }
 }
 
 // A spreadsheet saves a blank row as commas, perhaps with quotes. The named reader skips an empty

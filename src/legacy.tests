@@ -1,5 +1,6 @@
 // These tests run the real Python, unless they set its answer.
-import ./kiosks { Trade, max_shillings }
+import ./kiosks { Trade }
+import ./money { max_shillings }
 import ./places { Latitude, Longitude, Place }
 import ./samples { courier, kiosk, kiosk_at }
 

@@ -6,10 +6,12 @@ import cli
 import io
 import system
 import ./days { Courier, Unit }
-import ./kiosks { Sheet, Shillings }
+import ./kiosks { Sheet }
 import ./legacy
-import ./places { Place, Radius }
+import ./money { Shillings }
+import ./places { Place }
 import ./plans { Plan }
+import ./radius { Radius }
 import ./report
 import ./search
 import ./shifts { Hours, Shift, Speed, StopMinutes }
@@ -120,7 +122,7 @@ claim before report.of_plans(old_plan, new_plan) {
 }
 
 // Nor is a file held to any other depot or radius than the command line's.
-claim before kiosks.refuse_beyond(checked, depot, radius) {
+claim before radius.refuse_beyond(checked, depot, radius) {
   any cli.read<Options>(_, _, _, _, _) returned options {
     identical(depot, options.depot) and radius == options.radius
   } and any kiosks.parse returned parsed { identical(checked, parsed.kiosks) }
@@ -140,7 +142,7 @@ fn read_sheet(file: cli.File, uses_hours: Bool) -> Sheet {
 fn run(options: Options) {
   courier = Courier { depot: options.depot, starting_cash: options.start, limit: options.limit }
   sheet = read_sheet(options.kiosks, uses_hours: options.shift is not none)
-  kiosks.refuse_beyond(sheet.kiosks, options.depot, options.radius) catch e {
+  radius.refuse_beyond(sheet.kiosks, options.depot, options.radius) catch e {
     fail Failure { exit_code: 2, message: "{options.kiosks}: {e}" }
   }
 

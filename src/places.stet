@@ -6,9 +6,6 @@ pub type Latitude = F64 where -90.0 <= it <= 90.0, "must be from -90 to 90"
 pub type Longitude = F64 where -180.0 <= it <= 180.0, "must be from -180 to 180"
 pub data Place { latitude: Latitude, longitude: Longitude }
 
-// How far a kiosk may be from the depot, in kilometres.
-pub type Radius = Int where 1 <= it <= 25_000
-
 // The great-circle distance, to the nearest metre. Whole metres add up to the same total in any
 // order, so two routes can be compared exactly.
 pub fn Place.metres_to(self, other: Place) -> u32 {

@@ -1,7 +1,8 @@
 // A route with its amounts. Both planners' routes are built here, a stop at a time, so the claims
 // on Plan hold for everything that's printed.
 import ./days { Day, Unit }
-import ./kiosks { Kiosk, Shillings }
+import ./kiosks { Kiosk }
+import ./money { Shillings }
 import ./places { Place }
 import ./shifts { Shift, Time, Times }
 

@@ -1,7 +1,8 @@
 // Small inputs for the tests. Unless a test gives a place, it's on the equator.
 import random
 import ./days { Courier, Day, Site }
-import ./kiosks { Kiosk, Shillings, Trade }
+import ./kiosks { Kiosk, Trade }
+import ./money { Shillings }
 import ./places { Place }
 import ./shifts { Hours, Shift, Time, all_day }
 

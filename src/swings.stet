@@ -1,7 +1,7 @@
 // How high and low the courier's cash would go along a stretch of the route. Two stretches' swings
 // give the swing of one followed by the other, so the search can judge a rearranged route without
 // walking it again.
-import ./kiosks { Shillings }
+import ./money { Shillings }
 
 // A courier who arrives with anything from `low` to `high` collects and delivers the amounts here.
 // With less, the cash would dip below zero, so that much less is delivered. With more, it would
