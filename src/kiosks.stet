@@ -1,9 +1,7 @@
-// What's known about each kiosk, and how it's read from a CSV file.
-import csv
-import unicode
+// What's known about each kiosk.
 import ./money { Shillings }
-import ./places { Latitude, Longitude, Place }
-import ./shifts { Hours, Time, all_day, read_time }
+import ./places { Place }
+import ./shifts { Hours, all_day }
 
 // The cash that customers paid in and took out on one past day.
 pub data Trade { deposits: Shillings, withdrawals: Shillings }
@@ -16,233 +14,4 @@ pub data Kiosk {
   reserve: Shillings,
   history: List<Trade>,  // oldest first
   hours: Hours = all_day,
-}
-
-pub table HoursColumn | warning: LogLine {
-  opens               | "no opens column, so every kiosk is taken to open at 0:00"
-  closes              | "no closes column, so every kiosk is taken to close at 24:00"
-}
-
-// `missing_hours` has the columns of hours that were looked for, and that the file lacks.
-pub data Sheet { kiosks: List<Kiosk>, missing_hours: List<HoursColumn> }
-
-pub data InvalidRow { line: Int, problem: Problem }
-
-pub table Problem | message: LogLine {
-  blank_name      | "the name is blank"
-  repeated_name   | "an earlier kiosk has the same name"
-  bad_deposits    | "deposits must be whole shillings for each day, as in 12000;9500"
-  bad_withdrawals | "withdrawals must be whole shillings for each day, as in 12000;9500"
-  uneven_history  | "deposits and withdrawals must cover the same number of days"
-  hidden_row      | "a quote on this row takes in a later kiosk's row"
-  bad_opens       | "opens must be blank, or a time from 0:00 to 24:00, as in 08:30"
-  bad_closes      | "closes must be blank, or a time from 0:00 to 24:00, as in 17:30"
-  never_open      | "the kiosk must close later than it opens"
-}
-
-InvalidRow is Shown {
-  fn text(self) -> LogLine { "line {@line}: {@problem.message}" }
-}
-
-pub data NoKiosks {}
-
-NoKiosks is Shown {
-  fn text(self) -> LogLine { "there are no kiosks" }
-}
-
-data Row {
-  name: Text,
-  latitude: Latitude,
-  longitude: Longitude,
-  cash: Shillings,
-  reserve: Shillings,
-  deposits: Text,
-  withdrawals: Text,
-}
-
-Row is csv.Csv
-
-// Unless `uses_hours` is true, the columns opens and closes are ignored like any others.
-pub fn parse(text: Str, uses_hours: Bool = false) -> Sheet {
-  rows = with_blank_rows_emptied(text)
-  refuse_hidden_rows(rows)
-  numbered = with_headings_numbered(rows)
-  var reader = csv.named_reader(numbered, ',')
-  name_columns(edit reader, uses_hours)
-
-  var kiosks = List<Kiosk>(), names = Set<Text>()
-  while reader.next() {
-    line = reader.line
-    kiosk = read_kiosk(reader, uses_hours) catch Problem(problem) {
-      fail InvalidRow { line, problem }
-    }
-
-    // One kiosk on two rows could have its spare cash collected twice.
-    if not names.add(name_as_read(kiosk.name)) { fail InvalidRow { line, problem: :repeated_name } }
-
-    kiosks.push(kiosk)
-  }
-
-  if kiosks.is_empty() { fail NoKiosks {} }
-
-  missing_hours = HoursColumn.all.filter(column => uses_hours and not reader.names.has(column.name))
-  Sheet { kiosks, missing_hours }
-}
-
-// A spreadsheet saves a blank row as commas, perhaps with quotes. The named reader skips an empty
-// line, but it would take such a row at the top for the headings, and would refuse one that's
-// short.
-fn with_blank_rows_emptied(text: Str) -> Text {
-  var lines = text.lines(), reader = csv.reader(text, ',')
-  while reader.next() {
-    if not reader.row.all(cell => cell.is_blank()) { continue }
-
-    line_breaks = reader.row.sum(cell => cell.count("\n"))
-    for line in reader.line..=reader.line + line_breaks { lines[line - 1] = "" }
-  }
-
-  lines.join("\n")
-}
-
-// Two stray quotes, such as ditto marks, are valid CSV. They make one cell of all that's between
-// them, which joins their rows, and a kiosk is lost.
-fn refuse_hidden_rows(text: Str) {
-  var reader = csv.reader(text, ','), is_headings = true
-  while reader.next() {
-    for cell in reader.row {
-      if not cell.has('\n') { continue }
-      if not (is_between_ditto_marks(cell) or holds_a_whole_row(cell, reader.row.size)) { continue }
-      if is_headings and not may_hide_a_place(cell, reader.row) { continue }
-
-      fail InvalidRow { line: reader.line, problem: :hidden_row }
-    }
-
-    is_headings = false
-  }
-}
-
-const cell_ends = ascii_set(",\n")
-
-// A ditto mark has a cell to itself. So what's between two of them begins and ends with a comma or
-// a line break, however little of their rows was typed.
-fn is_between_ditto_marks(cell: Str) -> Bool {
-  parts = cell.split_in(cell_ends)
-  as_seen(parts[0]).is_empty() and as_seen(parts[parts.size - 1]).is_empty()
-}
-
-// A row has a comma between every two columns, and numbers for a latitude, a longitude, cash and a
-// reserve, which a real note is unlikely to have.
-fn holds_a_whole_row(cell: Str, columns: Size) -> Bool {
-  cell.count(",") >= columns - 1
-    and cell.split_in(cell_ends).count(part => part.trim().to_float() is not none) >= 4
-}
-
-// A heading may say anything, unless a later line of it has a place just where a kiosk's row would.
-// If those columns are missing, the quote may have taken in their headings too.
-fn may_hide_a_place(heading: Str, headings: [Text]) -> Bool {
-  names = headings.map(column_name)
-  north = names.find("latitude") else return true
-  east = names.find("longitude") else return true
-  heading.lines()[1..].any(line => {
-    cells = line.split(',').list()
-    max(north, east) < cells.size and Place.read("{cells[north]},{cells[east]}") is not none
-  })
-}
-
-fn column_name(heading: Str) -> Text { as_seen(heading).lower_ascii() }
-
-// The named reader refuses any heading that's repeated, before it can be told which ones matter. So
-// it's given "0:Phone" and "8:Phone", and `name_columns` takes the numbers off again.
-fn with_headings_numbered(text: Str) -> Text {
-  var reader = csv.reader(text, ',')
-  if not reader.next() { return text }
-
-  var changes = List<csv.Change>()
-  for at, heading in reader.row { changes.push(:set(reader.row_number, at, "{at}:{heading}")) }
-  csv.with_changes(text, csv.Writer.for_programs(','), changes)
-}
-
-// Fails if a heading that's used is repeated. Any other repeat is left without a name, which the
-// reader allows.
-fn name_columns(edit reader: csv.Reader, uses_hours: Bool) {
-  var used = csv.column_names<Row>()
-  if uses_hours { used.append(["opens", "closes"]) }
-
-  var seen = Set<Text>()
-  reader.rename_columns(numbered => {
-    (_, some(heading)) = numbered.cut(':') else panic("every heading was numbered")
-    name = column_name(heading)
-    if seen.add(name) or used.has(name) { name } else { "" }
-  })
-}
-
-// The text without its invisible marks, or spaces of any kind around it.
-fn as_seen(text: Str) -> Text {
-  var visible = ""
-  for char in text.chars {
-    if not unicode.is_default_ignorable(char) { visible.push_char(char) }
-  }
-
-  unicode.trim(visible)
-}
-
-// A name without what a reader wouldn't notice: its case, invisible marks, the kind or number of
-// its spaces, and the kind of its apostrophes.
-fn name_as_read(name: Str) -> Text {
-  var key = ""
-  for char in unicode.name_key(unicode.words(as_seen(name)).join(" ")).chars {
-    key.push_char(if char is '`' | '\u{2bc}' | '\u{2018}' | '\u{2019}' { '\'' } else { char })
-  }
-
-  key
-}
-
-fn read_kiosk(reader: csv.Reader, uses_hours: Bool) -> Kiosk {
-  var kiosk = reader.decode<Row>().kiosk(reader.line)
-  if uses_hours {
-    kiosk.hours = parse_hours(reader.get("opens") else "", reader.get("closes") else "")
-  }
-
-  kiosk
-}
-
-fn Row.kiosk(self, line: Int) -> Kiosk {
-  name = unicode.trim(@name)
-  if name_as_read(name).is_empty() { fail Problem.blank_name }
-
-  deposits = parse_days(@deposits) else fail Problem.bad_deposits
-  withdrawals = parse_days(@withdrawals) else fail Problem.bad_withdrawals
-  if deposits.size != withdrawals.size { fail Problem.uneven_history }
-
-  Kiosk {
-    line,
-    name,
-    place: Place { latitude: @latitude, longitude: @longitude },
-    cash: @cash,
-    reserve: @reserve,
-    history: List.filled_by(deposits.size, day => Trade {
-      deposits: deposits[day],
-      withdrawals: withdrawals[day],
-    }),
-  }
-}
-
-// Reads a cell such as "12000;9500". A new kiosk's cell is blank.
-fn parse_days(cell: Str) -> List<Shillings>? {
-  var amounts = List<Shillings>()
-  if cell.is_blank() { return amounts }
-
-  for part in cell.split(';') { amounts.push(try Shillings.of(try part.trim().to_int())) }
-  amounts
-}
-
-fn parse_hours(opens: Str, closes: Str) -> Hours {
-  start = parse_time(opens, if_blank: all_day.start) else fail Problem.bad_opens
-  end = parse_time(closes, if_blank: all_day.end) else fail Problem.bad_closes
-  if end <= start { fail Problem.never_open }
-  Hours { start, end }
-}
-
-fn parse_time(cell: Str, if_blank: Time) -> Time? {
-  if cell.is_blank() { if_blank } else { read_time(unicode.trim(cell)) }
 }

@@ -6,7 +6,6 @@ import cli
 import io
 import system
 import ./days { Courier, Unit }
-import ./kiosks { Sheet }
 import ./legacy
 import ./money { Shillings }
 import ./places { Place }
@@ -14,6 +13,7 @@ import ./plans { Plan }
 import ./radius { Radius }
 import ./report
 import ./search
+import ./sheets { Sheet }
 import ./shifts { Hours, Shift, Speed, StopMinutes }
 
 // Plans a run that collects spare cash from some kiosks and supplies others.
@@ -59,7 +59,7 @@ claim before legacy.old_plan(planned, courier) {
     courier.limit == options.limit
       and courier.starting_cash == options.start
       and identical(courier.depot, options.depot)
-  } and any kiosks.parse returned parsed { identical(planned, parsed.kiosks) }
+  } and any sheets.parse returned parsed { identical(planned, parsed.kiosks) }
 }
 
 // The report is given the old planner's plan, trimmed if there's a shift or a unit to round to, and
@@ -106,7 +106,7 @@ claim before report.of_plans(old_plan, new_plan) {
 }
 
 // The kiosks' hours are read just when there's a shift.
-claim before kiosks.parse(_, uses_hours) {
+claim before sheets.parse(_, uses_hours) {
   any cli.read<Options>(_, _, _, _, _) returned options {
     uses_hours == (options.shift is not none)
   }
@@ -125,7 +125,7 @@ claim before report.of_plans(old_plan, new_plan) {
 claim before radius.refuse_beyond(checked, depot, radius) {
   any cli.read<Options>(_, _, _, _, _) returned options {
     identical(depot, options.depot) and radius == options.radius
-  } and any kiosks.parse returned parsed { identical(checked, parsed.kiosks) }
+  } and any sheets.parse returned parsed { identical(checked, parsed.kiosks) }
 }
 
 claim before io.write_stdout(output) {
@@ -136,7 +136,7 @@ data Failure { exit_code: u8, message: Text }
 
 fn read_sheet(file: cli.File, uses_hours: Bool) -> Sheet {
   text = io.read_text(file.path()) catch e { fail Failure { exit_code: 2, message: e.unquoted() } }
-  kiosks.parse(text, uses_hours) catch e { fail Failure { exit_code: 2, message: "{file}: {e}" } }
+  sheets.parse(text, uses_hours) catch e { fail Failure { exit_code: 2, message: "{file}: {e}" } }
 }
 
 fn run(options: Options) {
