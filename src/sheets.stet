@@ -3,6 +3,7 @@ import csv
 import unicode
 import ./kiosks { Kiosk, Trade }
 import ./money { Shillings }
+import ./names { as_seen, name_as_read }
 import ./places { Latitude, Longitude, Place }
 import ./shifts { Hours, Time, all_day, read_time }
 
@@ -162,27 +163,6 @@ fn name_columns(edit reader: csv.Reader, uses_hours: Bool) {
     name = column_name(heading)
     if seen.add(name) or used.has(name) { name } else { "" }
   })
-}
-
-// The text without its invisible marks, or spaces of any kind around it.
-fn as_seen(text: Str) -> Text {
-  var visible = ""
-  for char in text.chars {
-    if not unicode.is_default_ignorable(char) { visible.push_char(char) }
-  }
-
-  unicode.trim(visible)
-}
-
-// A name without what a reader wouldn't notice: its case, invisible marks, the kind or number of
-// its spaces, and the kind of its apostrophes.
-fn name_as_read(name: Str) -> Text {
-  var key = ""
-  for char in unicode.name_key(unicode.words(as_seen(name)).join(" ")).chars {
-    key.push_char(if char is '`' | '\u{2bc}' | '\u{2018}' | '\u{2019}' { '\'' } else { char })
-  }
-
-  key
 }
 
 fn read_kiosk(reader: csv.Reader, uses_hours: Bool) -> Kiosk {

@@ -1,16 +1,5 @@
 import random
-
-const header = "name,latitude,longitude,cash,reserve,deposits,withdrawals\n"
-
-fn refusal(text: Str, uses_hours: Bool = false) -> Text {
-  _ = parse(text, uses_hours) catch e { return "{e}" }
-  "accepted"
-}
-
-// What's read, wherever in the file it was.
-fn parse_without_lines(text: Str, uses_hours: Bool = false) -> List<Kiosk> {
-  parse(text, uses_hours).kiosks.map(kiosk => Kiosk { ..kiosk, line: 0 })
-}
+import ./sample_sheets { as_csv, disguised, header, parse_without_lines, refusal, shuffled_table }
 
 test "a row is read" {
   expect parse("{header} Kibera ,-1.5,36.75,900,200,10; 20,30;40\n").kiosks == [
@@ -80,26 +69,6 @@ test "ditto marks can't hide a kiosk" {
 
   expect refusal(text) == "line 3: a quote on this row takes in a later kiosk's row"
 }
-
-// Headings and three kiosks, with the columns in any order.
-fn shuffled_table(note: Str, seed: u64) -> List<List<Text>> {
-  var columns: List<List<Text>> = [
-    ["name", "Gikomba", "Kibera", "Kayole"],
-    ["latitude", "-1.28", "-1.31", "0"],
-    ["longitude", "36.84", "36.79", "37"],
-    ["cash", "900", "0", "0"],
-    ["reserve", "200", "300", "300"],
-    ["deposits", "", "5", "1;2"],
-    ["withdrawals", "", "6", "3;4"],
-    ["note", note, note, note],
-  ]
-
-  var rng = random.new(seed)
-  rng.shuffle(edit columns)
-  List.filled_by(4, row => columns.map(column => column[row]))
-}
-
-fn as_csv(rows: [List<Text>]) -> Text { rows.map(row => row.join(",")).join("\n") }
 
 test "wherever two stray quotes are, every kiosk is read or the file is refused" (seed: u64) {
   rows = shuffled_table(each("", "Ann"), seed)
@@ -267,104 +236,6 @@ test "a mistake is refused with its line" {
   bad = each("-1", "1.5", "12 000", "1;", "1000000000001")
   expect parse("{header}A,0,0,1,1,{bad},3") fails InvalidRow { line: 2, problem: :bad_deposits }
   expect parse("{header}A,0,0,1,1,3,{bad}") fails InvalidRow { line: 2, problem: :bad_withdrawals }
-}
-
-test "names aren't told apart by case or spaces outside ASCII either" {
-  expect parse("{header}\u{a0},0,0,1,1,,") fails InvalidRow { line: 2, problem: :blank_name }
-
-  again = each("MŨTHAIGA", "Mũthaiga\u{a0}", "Mu\u{303}thaiga")
-  expect parse("{header}Mũthaiga,0,0,1,1,,\n{again},1,1,1,1,,") fails InvalidRow {
-    line: 3,
-    problem: :repeated_name,
-  }
-}
-
-test "a name that's pasted with an invisible mark isn't another kiosk" {
-  expect parse("{header}South B,0,0,9,5,,\nSouth B\u{200e},0,0,9,5,,") fails InvalidRow {
-    line: 3,
-    problem: :repeated_name,
-  }
-}
-
-const invisible: List<Text> = [
-  "",
-  "\u{ad}",
-  "\u{61c}",
-  "\u{200b}",
-  "\u{200d}",
-  "\u{200e}",
-  "\u{202c}",
-  "\u{2060}",
-  "\u{fe0f}",
-  "\u{feff}",
-]
-
-const spaces: List<Text> = [" ", "  ", "\t", "\n", "\u{a0}", "\u{202f}", "\u{3000}", " \u{200e} "]
-
-// A quoted cell that reads as `name`, with invisible marks throughout, and any kind of spaces.
-fn disguised(name: Str, edit rng: random.Rng) -> Text {
-  var cell = ""
-  for char in name.chars {
-    cell.add(invisible[rng.below(invisible.size)])
-    cell.add(if char == ' ' { spaces[rng.below(spaces.size)] } else { "{char}" })
-  }
-
-  "\"{cell}{invisible[rng.below(invisible.size)]}\""
-}
-
-// The quotes of such a cell can't be told from ditto marks.
-fn has_line_breaks_at_both_ends(cell: Str) -> Bool {
-  var bare: Text = cell
-  for mark in invisible[1..] { bare = bare.replace(mark, "") }
-  bare.starts_with("\"\n") and bare.ends_with("\n\"")
-}
-
-test "two rows are one kiosk just when a person would read the same name" (seed: u64) {
-  var rng = random.new(seed)
-  names = ["South B", "SouthB", "South-B", "South C", "B South", "Mũthaiga", "Muthaiga"]
-  for first in names {
-    for second in names {
-      (upper, lower) = (disguised(first, edit rng), disguised(" {second} ", edit rng))
-      text = "{header}{upper},0,0,1,1,,\n{lower},0,0,1,1,,"
-      if has_line_breaks_at_both_ends(lower) {
-        expect parse(text) fails InvalidRow { problem: :hidden_row, .. }
-      } else if first == second {
-        expect parse(text) fails InvalidRow { problem: :repeated_name, .. }
-      } else {
-        expect parse(text).kiosks.size == 2
-      }
-    }
-  }
-}
-
-test "five marks are the same in a name, which is kept as written, and no others are" (seed: u64) {
-  var rng = random.new(seed)
-  same: List<Text> = ["'", "`", "\u{2bc}", "\u{2018}", "\u{2019}"]
-  marks = same + ["", "-", "''", "\u{b4}", "\u{2bb}", "\u{2032}", "\u{201d}"]
-  for first in marks {
-    for second in marks {
-      // Each of a name's marks may have been typed differently.
-      upper = "Ng{same[rng.below(same.size)]}ang{first}a"
-      lower = "NG{same[rng.below(same.size)]}ANG{second}A"
-      text = "{header}{upper},0,0,1,1,,\n{disguised(lower, edit rng)},0,0,1,1,,"
-
-      if first == second or (same.has(first) and same.has(second)) {
-        expect parse(text) fails InvalidRow { line: 3, problem: :repeated_name }
-      } else {
-        kiosks = parse(text).kiosks
-        expect kiosks.size == 2 and kiosks[0].name == upper
-      }
-    }
-  }
-}
-
-test "a name that shows nothing is blank" (seed: u64) {
-  var rng = random.new(seed)
-  name = disguised(each("", " "), edit rng)
-  expected: Problem = if has_line_breaks_at_both_ends(name) { :hidden_row } else { :blank_name }
-  expect parse("{header}{name},0,0,1,1,,") fails InvalidRow(row)
-    and row.line == 2
-    and row.problem == expected
 }
 
 test "a history of spaces is no history" {
