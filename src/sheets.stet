@@ -7,9 +7,10 @@ import ./names { as_seen, name_as_read }
 import ./places { Latitude, Longitude, Place }
 import ./shifts { Hours, Time, all_day, read_time }
 
-pub table HoursColumn | warning: LogLine {
-  opens               | "no opens column, so every kiosk is taken to open at 0:00"
-  closes              | "no closes column, so every kiosk is taken to close at 24:00"
+// Each case's name is its heading. A column that's missing is read as if its cells were blank.
+pub table HoursColumn | if_blank: Time | if_bad: Problem | warning: LogLine {
+  opens               | all_day.start  | :bad_opens      | "no opens column, so every kiosk is taken to open at 0:00"
+  closes              | all_day.end    | :bad_closes     | "no closes column, so every kiosk is taken to close at 24:00"
 }
 
 // `missing_hours` has the columns of hours that were looked for, and that the file lacks.
@@ -57,7 +58,8 @@ pub fn parse(text: Str, uses_hours: Bool = false) -> Sheet {
   refuse_hidden_rows(rows)
   numbered = with_headings_numbered(rows)
   var reader = csv.named_reader(numbered, ',')
-  name_columns(edit reader, uses_hours)
+  hours_columns = HoursColumn.all.filter(_ => uses_hours)
+  name_columns(edit reader, csv.column_names<Row>() + hours_columns.map(column => "{column.name}"))
 
   var kiosks = List<Kiosk>(), names = Set<Text>()
   while reader.next() {
@@ -74,7 +76,7 @@ pub fn parse(text: Str, uses_hours: Bool = false) -> Sheet {
 
   if kiosks.is_empty() { fail NoKiosks {} }
 
-  missing_hours = HoursColumn.all.filter(column => uses_hours and not reader.names.has(column.name))
+  missing_hours = hours_columns.filter(column => not reader.names.has(column.name))
   Sheet { kiosks, missing_hours }
 }
 
@@ -153,10 +155,7 @@ fn with_headings_numbered(text: Str) -> Text {
 
 // Fails if a heading that's used is repeated. Any other repeat is left without a name, which the
 // reader allows.
-fn name_columns(edit reader: csv.Reader, uses_hours: Bool) {
-  var used = csv.column_names<Row>()
-  if uses_hours { used.append(["opens", "closes"]) }
-
+fn name_columns(edit reader: csv.Reader, used: [Text]) {
   var seen = Set<Text>()
   reader.rename_columns(numbered => {
     (_, some(heading)) = numbered.cut(':') else panic("every heading was numbered")
@@ -167,10 +166,7 @@ fn name_columns(edit reader: csv.Reader, uses_hours: Bool) {
 
 fn read_kiosk(reader: csv.Reader, uses_hours: Bool) -> Kiosk {
   var kiosk = reader.decode<Row>().kiosk(reader.line)
-  if uses_hours {
-    kiosk.hours = parse_hours(reader.get("opens") else "", reader.get("closes") else "")
-  }
-
+  if uses_hours { kiosk.hours = read_hours(reader) }
   kiosk
 }
 
@@ -204,13 +200,15 @@ fn parse_days(cell: Str) -> List<Shillings>? {
   amounts
 }
 
-fn parse_hours(opens: Str, closes: Str) -> Hours {
-  start = parse_time(opens, if_blank: all_day.start) else fail Problem.bad_opens
-  end = parse_time(closes, if_blank: all_day.end) else fail Problem.bad_closes
+fn read_hours(reader: csv.Reader) -> Hours {
+  start = HoursColumn.opens.time_in(reader)
+  end = HoursColumn.closes.time_in(reader)
   if end <= start { fail Problem.never_open }
   Hours { start, end }
 }
 
-fn parse_time(cell: Str, if_blank: Time) -> Time? {
-  if cell.is_blank() { if_blank } else { read_time(unicode.trim(cell)) }
+fn HoursColumn.time_in(self, reader: csv.Reader) -> Time {
+  cell = reader.get(@name) else ""
+  if cell.is_blank() { return @if_blank }
+  read_time(unicode.trim(cell)) else fail @if_bad
 }
