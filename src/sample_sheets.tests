@@ -35,6 +35,8 @@ pub fn shuffled_table(note: Str, seed: u64) -> List<List<Text>> {
 
 pub fn as_csv(rows: [List<Text>]) -> Text { rows.map(row => row.join(",")).join("\n") }
 
+pub fn quoted(cell: Str) -> Text { "\"{cell.replace("\"", "\"\"")}\"" }
+
 pub const invisible: List<Text> = [
   "",
   "\u{ad}",
