@@ -1,12 +1,13 @@
 // Reads the kiosks from a CSV file.
 import csv
 import unicode
-import ./headings { column_name, name_columns, with_headings_numbered }
+import ./headings { name_columns, with_headings_numbered }
 import ./kiosks { Kiosk, Trade }
 import ./money { Shillings }
-import ./names { as_seen, name_as_read }
+import ./names { name_as_read }
 import ./places { Latitude, Longitude, Place }
 import ./shifts { Hours, Time, all_day, read_time }
+import ./stray_quotes
 
 // Each case's name is its heading. A column that's missing is read as if its cells were blank.
 pub table HoursColumn | if_blank: Time | if_bad: Problem | warning: LogLine {
@@ -56,7 +57,10 @@ Row is csv.Csv
 // Unless `uses_hours` is true, the columns opens and closes are ignored like any others.
 pub fn parse(text: Str, uses_hours: Bool = false) -> Sheet {
   rows = with_blank_rows_emptied(text)
-  refuse_hidden_rows(rows)
+  if stray_quotes.first_suspect_line(rows) is some(line) {
+    fail InvalidRow { line, problem: :hidden_row }
+  }
+
   numbered = with_headings_numbered(rows)
   var reader = csv.named_reader(numbered, ',')
   hours_columns = HoursColumn.all.filter(_ => uses_hours)
@@ -94,51 +98,6 @@ fn with_blank_rows_emptied(text: Str) -> Text {
   }
 
   lines.join("\n")
-}
-
-// Two stray quotes, such as ditto marks, are valid CSV. They make one cell of all that's between
-// them, which joins their rows, and a kiosk is lost.
-fn refuse_hidden_rows(text: Str) {
-  var reader = csv.reader(text, ','), is_headings = true
-  while reader.next() {
-    for cell in reader.row {
-      if not cell.has('\n') { continue }
-      if not (is_between_ditto_marks(cell) or holds_a_whole_row(cell, reader.row.size)) { continue }
-      if is_headings and not may_hide_a_place(cell, reader.row) { continue }
-
-      fail InvalidRow { line: reader.line, problem: :hidden_row }
-    }
-
-    is_headings = false
-  }
-}
-
-const cell_ends = ascii_set(",\n")
-
-// A ditto mark has a cell to itself. So what's between two of them begins and ends with a comma or
-// a line break, however little of their rows was typed.
-fn is_between_ditto_marks(cell: Str) -> Bool {
-  parts = cell.split_in(cell_ends)
-  as_seen(parts[0]).is_empty() and as_seen(parts[parts.size - 1]).is_empty()
-}
-
-// A row has a comma between every two columns, and numbers for a latitude, a longitude, cash and a
-// reserve, which a real note is unlikely to have.
-fn holds_a_whole_row(cell: Str, columns: Size) -> Bool {
-  cell.count(",") >= columns - 1
-    and cell.split_in(cell_ends).count(part => part.trim().to_float() is not none) >= 4
-}
-
-// A heading may say anything, unless a later line of it has a place just where a kiosk's row would.
-// If those columns are missing, the quote may have taken in their headings too.
-fn may_hide_a_place(heading: Str, headings: [Text]) -> Bool {
-  names = headings.map(column_name)
-  north = names.find("latitude") else return true
-  east = names.find("longitude") else return true
-  heading.lines()[1..].any(line => {
-    cells = line.split(',').list()
-    max(north, east) < cells.size and Place.read("{cells[north]},{cells[east]}") is not none
-  })
 }
 
 fn read_kiosk(reader: csv.Reader, uses_hours: Bool) -> Kiosk {
