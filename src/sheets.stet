@@ -1,6 +1,7 @@
 // Reads the kiosks from a CSV file.
 import csv
 import unicode
+import ./blank_rows { with_blank_rows_emptied }
 import ./headings { name_columns, with_headings_numbered }
 import ./kiosks { Kiosk, Trade }
 import ./money { Shillings }
@@ -56,12 +57,7 @@ Row is csv.Csv
 
 // Unless `uses_hours` is true, the columns opens and closes are ignored like any others.
 pub fn parse(text: Str, uses_hours: Bool = false) -> Sheet {
-  rows = with_blank_rows_emptied(text)
-  if stray_quotes.first_suspect_line(rows) is some(line) {
-    fail InvalidRow { line, problem: :hidden_row }
-  }
-
-  numbered = with_headings_numbered(rows)
+  numbered = prepared(text)
   var reader = csv.named_reader(numbered, ',')
   hours_columns = HoursColumn.all.filter(_ => uses_hours)
   name_columns(edit reader, csv.column_names<Row>() + hours_columns.map(column => "{column.name}"))
@@ -85,19 +81,15 @@ pub fn parse(text: Str, uses_hours: Bool = false) -> Sheet {
   Sheet { kiosks, missing_hours }
 }
 
-// A spreadsheet saves a blank row as commas, perhaps with quotes. The named reader skips an empty
-// line, but it would take such a row at the top for the headings, and would refuse one that's
-// short.
-fn with_blank_rows_emptied(text: Str) -> Text {
-  var lines = text.lines(), reader = csv.reader(text, ',')
-  while reader.next() {
-    if not reader.row.all(cell => cell.is_blank()) { continue }
-
-    line_breaks = reader.row.sum(cell => cell.count("\n"))
-    for line in reader.line..=reader.line + line_breaks { lines[line - 1] = "" }
+// The passes over the whole text that come before its kiosks are read. None changes a row's line.
+// Blank rows go first, since the other two take the first row that's left for the headings.
+fn prepared(text: Str) -> Text {
+  rows = with_blank_rows_emptied(text)
+  if stray_quotes.first_suspect_line(rows) is some(line) {
+    fail InvalidRow { line, problem: :hidden_row }
   }
 
-  lines.join("\n")
+  with_headings_numbered(rows)
 }
 
 fn read_kiosk(reader: csv.Reader, uses_hours: Bool) -> Kiosk {

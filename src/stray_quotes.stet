@@ -28,8 +28,8 @@ fn are_headings_suspect(headings: [Text]) -> Bool {
 
 // Each test catches what the other misses. The first needs no count of cells, so it catches ditto
 // marks on rows that were left short, but not a quote that shares its cell with text, as in
-// `"Ngara`. The second catches quotes wherever they are in their cells, but only if the first row
-// is complete.
+// `"Ngara`. The second catches quotes wherever they are in their cells, but can miss them if the
+// first row is short.
 fn may_hold_rows(cell: Str, columns: Size) -> Bool {
   cell.has('\n') and (is_between_ditto_marks(cell) or holds_a_whole_row(cell, columns))
 }
