@@ -17,8 +17,27 @@ fn with_tool(scene: fn()) {
   scenarios.run(main, autostart: false, files: files, scene)
 }
 
+const usual_cash = "--limit 250000 --start 0"
+
+// Runs the command on this sheet, from a depot in Nairobi.
+fn run_on(sheet: Str, options: Str = usual_cash) -> CommandResult {
+  scenarios.write_file("k.csv", sheet)
+  run_command("k.csv --depot -1.2864,36.8172 {options}")
+}
+
+fn expect_plans(sheet: Str, options: Str, expected: Str, warnings: Str = "") {
+  with_tool(() => {
+    expect run_on(sheet, options) == CommandResult { stdout: expected, stderr: warnings }
+  })
+}
+
 fn refused(message: Str) -> CommandResult {
   CommandResult { exit_code: 2, stderr: "cashrun: {message}\n" }
+}
+
+fn expect_bad_option(result: CommandResult, message: Str) {
+  expect result.exit_code == 2 and result.stdout == ""
+  expect result.stderr.contains(message) and result.stderr.contains("--help")
 }
 
 test "both plans are printed" with scenarios {
@@ -112,8 +131,7 @@ test "a bad option is refused" with scenarios {
   )
 
   with_tool(() => {
-    result = run_command("kiosks.csv {arguments}")
-    expect result.exit_code == 2 and result.stdout == "" and result.stderr.contains(message)
+    expect_bad_option(run_command("kiosks.csv {arguments}"), message)
   })
 }
 
@@ -174,11 +192,6 @@ const two_kiosks_plans = """
 
   """
 
-fn run_from_nairobi(sheet: Str, options: Str = "") -> CommandResult {
-  scenarios.write_file("k.csv", sheet)
-  run_command("k.csv --depot -1.2864,36.8172 --limit 250000 --start 0 {options}")
-}
-
 test "columns that aren't used may have the same heading" with scenarios {
   with_phones = """
     Phone,name,latitude,longitude,cash,reserve,Phone,deposits,withdrawals, phone\u{20}
@@ -187,8 +200,8 @@ test "columns that aren't used may have the same heading" with scenarios {
     """
 
   with_tool(() => {
-    expect run_from_nairobi(two_kiosks) == CommandResult { stdout: two_kiosks_plans }
-    expect run_from_nairobi(with_phones) == CommandResult { stdout: two_kiosks_plans }
+    expect run_on(two_kiosks) == CommandResult { stdout: two_kiosks_plans }
+    expect run_on(with_phones) == CommandResult { stdout: two_kiosks_plans }
   })
 }
 
@@ -200,7 +213,7 @@ test "a column that's used can't be given twice" with scenarios {
     """
 
   with_tool(() => {
-    expect run_from_nairobi(sheet) == refused("k.csv: two columns have the same name, on line 1")
+    expect run_on(sheet) == refused("k.csv: two columns have the same name, on line 1")
   })
 }
 
@@ -214,33 +227,30 @@ fn too_far(line: Int, kilometres: Str, radius: Str = "100") -> CommandResult {
 test "a slip in a kiosk's place is refused" with scenarios {
   (slip, kilometres) = each(("1.31,36.79", "288.722"), ("36.79,-1.31", "5,776.427"))
   with_tool(() => {
-    expect run_from_nairobi(two_kiosks.replace("-1.31,36.79", slip)) == too_far(3, kilometres)
+    expect run_on(two_kiosks.replace("-1.31,36.79", slip)) == too_far(3, kilometres)
   })
 }
 
 test "a kiosk may be 100 km away but not a metre more, even if it needs no visit" with scenarios {
   with_tool(() => {
-    expect run_from_nairobi("{two_kiosks}\nKiriaini,-0.387077,36.8172,30000,30000,,")
+    expect run_on("{two_kiosks}\nKiriaini,-0.387077,36.8172,30000,30000,,")
       == CommandResult { stdout: two_kiosks_plans }
-    expect run_from_nairobi("{two_kiosks}\nKiriaini,-0.387069,36.8172,30000,30000,,")
-      == too_far(4, "100.001")
+    expect run_on("{two_kiosks}\nKiriaini,-0.387069,36.8172,30000,30000,,") == too_far(4, "100.001")
   })
 }
 
 test "a radius is a whole number from 1 to 25,000" with scenarios {
   radius = each("0", "-1", "25001", "2.5", "1e2", "100km", "99999999999999999999", "")
   with_tool(() => {
-    result = run_from_nairobi(two_kiosks, "--radius {radius}")
-    expect result.exit_code == 2 and result.stdout == "" and result.stderr.contains("--radius")
-    expect result.stderr.contains("--help")
+    expect_bad_option(run_on(two_kiosks, "{usual_cash} --radius {radius}"), "--radius")
   })
 }
 
 test "--radius replaces the 100 km, and changes no plan" with scenarios {
   with_tool(() => {
-    expect run_from_nairobi(two_kiosks, "--radius {each(5, 100, 25_000)}")
+    expect run_on(two_kiosks, "{usual_cash} --radius {each(5, 100, 25_000)}")
       == CommandResult { stdout: two_kiosks_plans }
-    expect run_from_nairobi(two_kiosks.replace("-1.31", "1.31"), "--radius 300")
+    expect run_on(two_kiosks.replace("-1.31", "1.31"), "{usual_cash} --radius 300")
       == CommandResult { stdout: two_kiosks_plans.replace(" 11.4", "577.5") }
   })
 }
@@ -248,9 +258,9 @@ test "--radius replaces the 100 km, and changes no plan" with scenarios {
 test "the first kiosk beyond the radius is blamed, and not the furthest" with scenarios {
   sheet = "{two_kiosks}\nKayole,-1.28,36.92,0,20000,,"
   with_tool(() => {
-    expect run_from_nairobi(sheet, "--radius 1") == too_far(2, "1.850", radius: "1")
-    expect run_from_nairobi(sheet, "--radius 3") == too_far(3, "4.004", radius: "3")
-    expect run_from_nairobi(sheet, "--radius 11") == too_far(4, "11.450", radius: "11")
+    expect run_on(sheet, "{usual_cash} --radius 1") == too_far(2, "1.850", radius: "1")
+    expect run_on(sheet, "{usual_cash} --radius 3") == too_far(3, "4.004", radius: "3")
+    expect run_on(sheet, "{usual_cash} --radius 11") == too_far(4, "11.450", radius: "11")
   })
 }
 
@@ -265,7 +275,7 @@ test "a distant kiosk's line counts blank rows, and the lines inside a cell" wit
     Kibera,1.31,36.79,10000,40000,,,,,
     """
 
-  with_tool(() => { expect run_from_nairobi(sheet) == too_far(7, "288.722") })
+  with_tool(() => { expect run_on(sheet) == too_far(7, "288.722") })
 }
 
 test "any other mistake in the file is reported before a distant kiosk" with scenarios {
@@ -289,19 +299,8 @@ test "a slip in the depot is refused too" with scenarios {
   })
 }
 
-fn run_on(sheet: Str, options: Str) -> CommandResult {
-  scenarios.write_file("k.csv", sheet)
-  run_command("k.csv --depot -1.2864,36.8172 {options}")
-}
-
 const no_opens = "cashrun: k.csv: no opens column, so every kiosk is taken to open at 0:00\n"
 const no_closes = "cashrun: k.csv: no closes column, so every kiosk is taken to close at 24:00\n"
-
-fn expect_plans(sheet: Str, options: Str, expected: Str, warnings: Str = "") {
-  with_tool(() => {
-    expect run_on(sheet, options) == CommandResult { stdout: expected, stderr: warnings }
-  })
-}
 
 test "a stop may end exactly at closing, and the run exactly at the shift's end" with scenarios {
   sheet = """
@@ -402,8 +401,7 @@ test "a bad shift, speed or length of stop is refused" with scenarios {
   )
 
   with_tool(() => {
-    result = run_from_nairobi(two_kiosks, options)
-    expect result.exit_code == 2 and result.stdout == "" and result.stderr.contains(message)
+    expect_bad_option(run_on(two_kiosks, "{usual_cash} {options}"), message)
   })
 }
 
@@ -413,7 +411,7 @@ test "the least and greatest speeds and stops are accepted" with scenarios {
     each(("--speed 200 --stop-minutes 0", "00:05"), ("--speed 1 --stop-minutes 240", "19:26"))
 
   with_tool(() => {
-    expect run_from_nairobi(two_kiosks, "--shift 0:00-24:00 {options}").stdout
+    expect run_on(two_kiosks, "{usual_cash} --shift 0:00-24:00 {options}").stdout
       .ends_with(" {back}\n")
   })
 }
@@ -935,10 +933,7 @@ test "a bad --round is refused, and so is a start or limit that it doesn't divid
     ("--limit 50000 --round", "--round"),
   )
 
-  with_tool(() => {
-    result = run_on(two_kiosks, options)
-    expect result.exit_code == 2 and result.stdout == "" and result.stderr.contains(message)
-  })
+  with_tool(() => { expect_bad_option(run_on(two_kiosks, options), message) })
 }
 
 test "--round may be as much as 100,000" with scenarios {
@@ -1203,7 +1198,7 @@ test "a shift keeps a column's hours or says that it's missing, whatever its hea
   opens = each("opens", "\u{200b}OPENS\u{a0}", "open", "opens at", "")
   closes = each("closes", " Clo\u{ad}ses", "closing", "c1oses", "")
   with_tool(() => {
-    result = run_from_nairobi(sheet_with_hours(opens, closes), "--shift 8:00-17:00")
+    result = run_on(sheet_with_hours(opens, closes), "{usual_cash} --shift 8:00-17:00")
     expect result.exit_code == 0
     expect result.stderr
       == (if result.stdout.contains("Late") { no_opens } else { "" })
@@ -1214,9 +1209,9 @@ test "a shift keeps a column's hours or says that it's missing, whatever its hea
 test "nothing is said of blank hours, or without a shift, or if there are no plans" with scenarios {
   blank = sheet_with_hours("opens", "closes").replace("7:00", "").replace("18:00", "")
   with_tool(() => {
-    expect run_from_nairobi(blank, "--shift 8:00-17:00").stderr == ""
-    expect run_from_nairobi(two_kiosks) == CommandResult { stdout: two_kiosks_plans }
-    expect run_from_nairobi(two_kiosks, "--shift 8:00-17:00 --radius 1")
+    expect run_on(blank, "{usual_cash} --shift 8:00-17:00").stderr == ""
+    expect run_on(two_kiosks) == CommandResult { stdout: two_kiosks_plans }
+    expect run_on(two_kiosks, "{usual_cash} --shift 8:00-17:00 --radius 1")
       == too_far(2, "1.850", radius: "1")
   })
 }
@@ -1224,7 +1219,7 @@ test "nothing is said of blank hours, or without a shift, or if there are no pla
 test "nothing is said of missing hours if the old planner fails" with scenarios {
   legacy.OldPlanner.plan.answer_next(:malformed)
   with_tool(() => {
-    expect run_from_nairobi(two_kiosks, "--shift 8:00-17:00")
+    expect run_on(two_kiosks, "{usual_cash} --shift 8:00-17:00")
       == CommandResult { exit_code: 1, stderr: "cashrun: the old planner gave no usable answer\n" }
   })
 }
