@@ -1,8 +1,7 @@
 // What the command does with --shift, --speed and --stop-minutes.
 import server/scenarios
 import ./main {
-  expect_bad_option, expect_plans, no_closes, no_opens, refused, run_on, two_kiosks, usual_cash,
-  with_tool,
+  expect_bad_option, expect_plans, no_closes, no_opens, run_on, two_kiosks, usual_cash, with_tool,
 }
 
 const closes_at_14_23 = """
