@@ -50,31 +50,52 @@ pub fn timed(today: Day, shift: Shift, hours: [(Size, Time, Time)] = []) -> Froz
   Frozen.of(Day { courier: today.courier, sites, shift })
 }
 
-// Kiosks in a town 20 km wide, with a shift that's seldom long enough for them all. About half have
-// short hours. `most` is the largest surplus or shortage.
-pub fn busy_day(count: Size, most: Int, seed: u64) -> Frozen<Day> {
-  var rng = random.new(seed)
+// Anywhere in a square around the depot.
+pub fn draw_place(degrees_wide: F64, edit rng: random.Rng) -> Place {
+  Place {
+    latitude: (rng.float() - 0.5) * degrees_wide,
+    longitude: (rng.float() - 0.5) * degrees_wide,
+  }
+}
+
+// About half of the kiosks have short hours.
+fn draw_hours(edit rng: random.Rng) -> Hours {
+  start = rng.between(420, 660)
+  if rng.chance(0.5) { Hours { start, end: start + rng.between(1, 180) } } else { all_day }
+}
+
+// `most` is the largest surplus or shortage.
+fn draw_day(
+  count: Size,
+  most: Int,
+  degrees_wide: F64,
+  has_hours: Bool,
+  edit rng: random.Rng,
+) -> Day {
   sites = List.filled_by(count, _ => {
     surplus = rng.between(-most, most)
-    place = Place { latitude: rng.float() / 5.0 - 0.1, longitude: rng.float() / 5.0 - 0.1 }
-    start = rng.between(420, 660)
-    hours = if rng.chance(0.5) {
-      Hours { start, end: start + rng.between(1, 180) }
-    } else {
-      all_day
-    }
-
-    Site { kiosk: Kiosk { ..kiosk_at(place, surplus), hours }, estimate: surplus }
+    var drawn = kiosk_at(draw_place(degrees_wide, edit rng), surplus)
+    if has_hours { drawn.hours = draw_hours(edit rng) }
+    Site { kiosk: drawn, estimate: surplus }
   })
 
   limit = rng.between(most / 2, most * 5 / 2)
-  Frozen.of(Day {
-    courier: courier(rng.between(0, limit), limit),
-    sites,
-    shift: Shift {
-      hours: Hours { start: 480, end: rng.between(540, 780) },
-      speed: rng.between(15, 50),
-      stop_minutes: max(rng.between(-5, 20), 0),
-    },
+  Day { courier: courier(rng.between(0, limit), limit), sites }
+}
+
+// Kiosks in a county 110 km wide, with no shift.
+pub fn scattered_day(count: Size, most: Int, seed: u64) -> Frozen<Day> {
+  var rng = random.new(seed)
+  Frozen.of(draw_day(count, most, degrees_wide: 1.0, has_hours: false, rng: edit rng))
+}
+
+// Kiosks in a town 20 km wide, with a shift that's seldom long enough for them all.
+pub fn busy_day(count: Size, most: Int, seed: u64) -> Frozen<Day> {
+  var rng = random.new(seed)
+  today = draw_day(count, most, degrees_wide: 0.2, has_hours: true, rng: edit rng)
+  timed(today, Shift {
+    hours: Hours { start: 480, end: rng.between(540, 780) },
+    speed: rng.between(15, 50),
+    stop_minutes: max(rng.between(-5, 20), 0),
   })
 }

@@ -1,7 +1,6 @@
 import ./days { Site }
-import ./kiosks { Kiosk }
+import ./samples { busy_day, courier, day, draw_place, scattered_day, shift, timed }
 import ./shifts { Hours }
-import ./samples { busy_day, courier, day, kiosk, shift, timed }
 
 fn sites(plan: Plan) -> List<Size> { plan.stops.map(stop => stop.site) }
 
@@ -57,19 +56,6 @@ fn best_score(plan: Plan) -> Score {
   }
 
   best
-}
-
-// `most` is the largest surplus or shortage.
-fn scattered_day(count: Size, most: Int, seed: u64) -> Frozen<Day> {
-  var rng = random.new(seed)
-  sites = List.filled_by(count, _ => {
-    surplus = rng.between(-most, most)
-    place = Place { latitude: rng.float() - 0.5, longitude: rng.float() - 0.5 }
-    Site { kiosk: Kiosk { ..kiosk(0, surplus), place }, estimate: surplus }
-  })
-
-  limit = rng.between(most / 2, most * 5 / 2)
-  Frozen.of(Day { courier: courier(rng.between(0, limit), limit), sites })
 }
 
 test "on 200 days with seven kiosks, no route beats the one that's found" {
@@ -148,9 +134,9 @@ fn minutes_between(from: Place, to: Place, shift: Shift) -> Int {
   (60 * Int(from.metres_to(to)) + 1000 * shift.speed - 1) / (1000 * shift.speed)
 }
 
-// Tries every route by the ticket's clock, and uses none of Plan, Route or Shift's methods. Each
-// stop moves all that it can, or else every amount. It returns the least unmet need, spare cash
-// left and distance, of the routes that are back in time.
+// Tries every route by README.md's rules for times, and uses none of Plan, Route or Shift's
+// methods. Each stop moves all that it can, or else every amount. It returns the least unmet need,
+// spare cash left and distance, of the routes that are back in time.
 fn best_in_time(today: Day, shift: Shift, so_far: Progress, tries_less: Bool) -> (Int, Int, Int)? {
   var endings = List<(Int, Int, Int)>()
   if so_far.now + minutes_between(so_far.here, today.courier.depot, shift) <= shift.hours.end {
@@ -251,11 +237,7 @@ test "a kiosk that's only reached in time through another keeps its place" {
 // 600 kiosks that all need a visit, shared among this many places in a square around the depot.
 fn large_day(places: Size, degrees_wide: F64, seed: u64) -> Frozen<Day> {
   var rng = random.new(seed)
-  spots = List.filled_by(places, _ => Place {
-    latitude: (rng.float() - 0.5) * degrees_wide,
-    longitude: (rng.float() - 0.5) * degrees_wide,
-  })
-
+  spots = List.filled_by(places, _ => draw_place(degrees_wide, edit rng))
   sites =
     List.filled_by(600, at => Site { kiosk: samples.kiosk_at(spots[at % places], 1), estimate: 1 })
   Frozen.of(Day { courier: courier(0, 1000), sites })
