@@ -253,6 +253,41 @@ def audit_radius(kiosks):
     assert f"line {line}: this kiosk is {metres / 1000:,.3f} km" in result.stderr, result.stderr
 
 
+def audit_plain_runs():
+    rng = random.Random(1)
+
+    # Tiny amounts make ties and exact fits common, and the largest ones try the arithmetic.
+    for most in (3, 100_000, 10**12):
+        for _ in range(12):
+            limit = rng.randint(0, most)
+            audit(generate(rng, rng.randint(1, 25), most), rng.randint(0, limit), limit)
+
+    # With this many kiosks, the route that's found depends on how the search is shaken.
+    kiosks = generate(random.Random(2), 80, 150_000)
+    assert plans(kiosks, 50_000, 250_000) == plans(kiosks, 50_000, 250_000), "two runs differ"
+
+    old_rank, new_rank = audit(generate(rng, 1500, 150_000), 50_000, 250_000)
+    assert new_rank < old_rank, "a large route wasn't improved"
+
+
+def audit_half_tenths():
+    """These round trips end halfway between two tenths of a kilometre."""
+    for metres in (49_150, 49_250):
+        place = (DEPOT[0] + math.degrees(metres / 2 / 6_371_000), DEPOT[1])
+        old_rank, _ = audit({"K0": Kiosk(place, 1, 0, [], [])}, 0, 1)
+        assert old_rank == (0, 0, metres)
+
+
+def audit_slips():
+    """A kiosk is moved within the town, then anywhere, and then to the far side of the Earth."""
+    rng = random.Random(3)
+    slips = [(rng.uniform(-90, 90), rng.uniform(-180, 180)) for _ in range(4)]
+    for place in (DEPOT, *slips, (-DEPOT[0], DEPOT[1] - 180)):
+        kiosks = generate(rng, 10, 100)
+        kiosks["K4"] = kiosks["K4"]._replace(place=place)
+        audit_radius(kiosks)
+
+
 def audit_shifts():
     rng = random.Random(4)
     for most in (3, 100_000, 10**12):
@@ -290,35 +325,9 @@ def audit_rounding():
 
 
 def main():
-    rng = random.Random(1)
-
-    # Tiny amounts make ties and exact fits common, and the largest ones try the arithmetic.
-    for most in (3, 100_000, 10**12):
-        for _ in range(12):
-            limit = rng.randint(0, most)
-            audit(generate(rng, rng.randint(1, 25), most), rng.randint(0, limit), limit)
-
-    # These round trips end halfway between two tenths of a kilometre.
-    for metres in (49_150, 49_250):
-        place = (DEPOT[0] + math.degrees(metres / 2 / 6_371_000), DEPOT[1])
-        old_rank, _ = audit({"K0": Kiosk(place, 1, 0, [], [])}, 0, 1)
-        assert old_rank == (0, 0, metres)
-
-    # A kiosk is moved within the town, then anywhere, and then to the far side of the Earth.
-    anywhere = random.Random(3)
-    slips = [(anywhere.uniform(-90, 90), anywhere.uniform(-180, 180)) for _ in range(4)]
-    for place in (DEPOT, *slips, (-DEPOT[0], DEPOT[1] - 180)):
-        kiosks = generate(anywhere, 10, 100)
-        kiosks["K4"] = kiosks["K4"]._replace(place=place)
-        audit_radius(kiosks)
-
-    # With this many kiosks, the route that's found depends on how the search is shaken.
-    kiosks = generate(random.Random(2), 80, 150_000)
-    assert plans(kiosks, 50_000, 250_000) == plans(kiosks, 50_000, 250_000), "two runs differ"
-
-    old_rank, new_rank = audit(generate(rng, 1500, 150_000), 50_000, 250_000)
-    assert new_rank < old_rank, "a large route wasn't improved"
-
+    audit_plain_runs()
+    audit_half_tenths()
+    audit_slips()
     audit_shifts()
     audit_rounding()
 
