@@ -7,8 +7,8 @@ import random
 import ./days { Courier, Day }
 import ./plans { Plan }
 import ./routes { Detour, Route, Town }
+import ./scores { Score }
 import ./shifts { Shift }
-import ./stretches { Score }
 
 const most_removed = 10
 

@@ -3,8 +3,8 @@
 //
 // A point is a kiosk's position in the day's sites, or else the depot, which comes after them all.
 import ./days { Courier, Day }
+import ./scores { Score }
 import ./shifts { Shift }
-import ./stretches { Score }
 import ./swings { Swing }
 
 data Leg { metres: u32, minutes: u32 }

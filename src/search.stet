@@ -4,8 +4,9 @@ import ./days { Day }
 import ./fitting
 import ./places { Place }
 import ./plans { Plan, is_better, moved_cash_is_not_left }
+import ./scores { Score }
 import ./shifts { Shift }
-import ./stretches { Network, Score }
+import ./stretches { Network }
 import ./tours { Move, Tour, is_tour }
 
 pub fn improve(old_plan: Plan) -> Plan {

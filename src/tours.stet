@@ -2,7 +2,8 @@
 //
 // A tour has the depot among its kiosks, and those after the depot aren't visited. So the moves
 // that reorder a route also add kiosks to it, drop them and replace them.
-import ./stretches { Network, Score, Stretch }
+import ./scores { Score }
+import ./stretches { Network, Stretch }
 
 // Only a stretch this short is carried to another part of the route. That keeps the number of moves
 // near the square of the number of kiosks.
