@@ -190,8 +190,10 @@ fn Search.refined(edit self, start: Route, aim: Aim, work: Int) -> Route {
 fn Search.rebuilt(edit self, route: Route) -> Route {
   order = @disturbed(route.order)
   start = Route.new(@town, order, keeps_idle: true)
-  var chances =
-    List.filled(@town.depot, min(F64(sample_size) / F64(@useful.size - route.order.size + 1), 0.9))
+  var chances = List.filled(
+    @amounts.size,
+    min(F64(sample_size) / F64(@useful.size - route.order.size + 1), 0.9),
+  )
   for site in route.order { chances[site] = 0.9 }
   for site in start.order { chances[site] = 0.0 }
 

@@ -1,8 +1,7 @@
 // Routes that fit a shift. A route knows the time and the cash at each gap between its stops, so it
 // can judge a new stop there without being driven again.
-//
-// A point is a kiosk's position in the day's sites, or else the depot, which comes after them all.
 import ./days { Courier, Day }
+import ./legs { Legs }
 import ./scores { Score }
 import ./shifts { Shift }
 import ./swings { Swing }
@@ -12,20 +11,10 @@ data Leg { metres: u32, minutes: u32 }
 // A stop has to be finished by its `deadline`, for closing and for the drive back to the depot.
 data Point { full_amount: Int, opens: Int, deadline: Int }
 
-pub type Town {
-  pub readonly depot: Size,
-  pub readonly shift: Shift,
-  courier: Courier,
-  points: List<Point>,
-  legs: List<Leg>,  // a row for each point
-}
+pub type Town { pub readonly shift: Shift, courier: Courier, points: List<Point>, legs: Legs<Leg> }
 
 pub fn Town.new(day: Day, shift: Shift) -> Town {
-  places = day.sites.map(site => site.kiosk.place) + [day.courier.depot]
-  legs = places.flat_map(from => places.map(to => {
-    metres = from.metres_to(to)
-    Leg { metres, minutes: u32(shift.minutes_to_drive(metres)) }
-  }))
+  legs = Legs.new(day, metres => Leg { metres, minutes: u32(shift.minutes_to_drive(metres)) })
 
   points = day.sites.map(site => {
     way_back = shift.minutes_to_drive(site.kiosk.place.metres_to(day.courier.depot))
@@ -36,10 +25,8 @@ pub fn Town.new(day: Day, shift: Shift) -> Town {
     }
   })
 
-  Town { depot: day.sites.size, shift, courier: day.courier, points, legs }
+  Town { shift, courier: day.courier, points, legs }
 }
-
-inline fn Town.leg(self, from: Size, to: Size) -> Leg { @legs[from * (@depot + 1) + to] }
 
 // What a stop at this kiosk moves, for a courier who arrives with this cash. A delivery is
 // negative.
@@ -78,10 +65,12 @@ pub fn Route.new(town: Town, wanted: [Size], keeps_idle: Bool = false) -> Route 
   gaps.reserve(wanted.size + 1)
 
   var score = Score { delivered: 0, collected: 0, metres: 0 }
-  var from = town.depot, now: Int = town.shift.hours.start, cash: Int = town.courier.starting_cash
+  var from = town.legs.depot
+  var now: Int = town.shift.hours.start
+  var cash: Int = town.courier.starting_cash
   var latest: Int = town.shift.hours.end, rest = Swing.of_stop(0, town.courier.limit)
   for site in wanted {
-    leg = town.leg(from, site)
+    leg = town.legs.between(from, site)
     leave = town.finish(site, now + leg.minutes)
     amount = town.amount(site, cash)
     if leave > town.points[site].deadline or (amount == 0 and not keeps_idle) { continue }
@@ -94,8 +83,8 @@ pub fn Route.new(town: Town, wanted: [Size], keeps_idle: Bool = false) -> Route 
     (from, now, cash) = (site, leave, cash + amount)
   }
 
-  leg = town.leg(from, town.depot)
-  gaps.push(Gap { from, to: town.depot, leg, sets_off: now, cash, latest, rest })
+  leg = town.legs.between(from, town.legs.depot)
+  gaps.push(Gap { from, to: town.legs.depot, leg, sets_off: now, cash, latest, rest })
   score.metres += leg.metres
 
   // What follows a gap is only known on the way back.
@@ -124,8 +113,8 @@ pub inline fn Route.each_detour(self, town: Town, site: Size, offer: fn(Size, De
     if gap.sets_off > point.deadline { break }
 
     // A leg is as long either way, and these are all in one row.
-    there = town.leg(site, gap.from)
-    onward = town.leg(site, gap.to)
+    there = town.legs.between(site, gap.from)
+    onward = town.legs.between(site, gap.to)
     leave = town.finish(site, gap.sets_off + there.minutes)
     if leave > point.deadline or leave + onward.minutes > gap.latest { continue }
 

@@ -115,14 +115,14 @@ fn best_route(old_plan: Plan) -> List<Size> {
 
 // The old route, then the depot, and then the kiosks that it left out but are worth a visit.
 fn starting_order(old_plan: Plan, network: Network) -> List<Size> {
-  proved require network.depot == old_plan.day.sites.size
-  claim is_tour(result, network.depot)
+  proved require network.depot() == old_plan.day.sites.size
+  claim is_tour(result, network.depot())
 
   var order = old_plan.stops.map(stop => stop.site)
-  order.push(network.depot)
+  order.push(network.depot())
   for at, site in old_plan.day.sites {
     invariant every point in order {
-      point < at or point == network.depot or old_plan.taken[point] != 0
+      point < at or point == network.depot() or old_plan.taken[point] != 0
     }
 
     if old_plan.taken[at] == 0 and site.full_amount() != 0 { order.push(at) }

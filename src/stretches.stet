@@ -1,7 +1,6 @@
 // Stretches of a route, summed up so that joining two takes the same time however long they are.
-//
-// A point is a kiosk's position in the day's sites, or else the depot, which comes after them all.
 import ./days { Day }
+import ./legs { Legs }
 import ./scores { Score }
 import ./swings { Swing }
 
@@ -14,32 +13,31 @@ pub type Stretch {
 }
 
 pub type Network {
-  pub readonly depot: Size,
+  legs: Legs<u32>,  // in metres
   starting_cash: Int,
   stops: List<Stretch>,  // for each point, the stretch that has only that point
-  metres: List<u32>,     // a row of distances for each point
 }
 
 pub fn Network.new(day: Day) -> Network {
-  claim result.depot == day.sites.size
+  claim result.depot() == day.sites.size
 
-  depot = day.sites.size
-  places = day.sites.map(site => site.kiosk.place) + [day.courier.depot]
+  legs = Legs.new(day, metres => metres)
   amounts = day.sites.map(site => site.full_amount()) + [0]
 
   stops = List.filled_by(amounts.size, point => {
     swing = Swing.of_stop(amounts[point], day.courier.limit)
-    Stretch { first: point, last: point, metres: 0, swing, ends_run: point == depot }
+    Stretch { first: point, last: point, metres: 0, swing, ends_run: point == legs.depot }
   })
 
-  metres = places.flat_map(from => places.map(to => from.metres_to(to)))
-  Network { depot, starting_cash: day.courier.starting_cash, stops, metres }
+  Network { legs, starting_cash: day.courier.starting_cash, stops }
 }
+
+pub fn Network.depot(self) -> Size { @legs.depot }
 
 pub fn Network.stop(self, point: Size) -> Stretch { @stops[point] }
 
 // The start of every route, where the courier leaves the depot.
-pub fn Network.departure(self) -> Stretch { Stretch { ..@stop(@depot), ends_run: false } }
+pub fn Network.departure(self) -> Stretch { Stretch { ..@stop(@depot()), ends_run: false } }
 
 pub inline fn Network.join(self, before: Stretch, after: Stretch) -> Stretch {
   if before.ends_run { return before }
@@ -47,7 +45,7 @@ pub inline fn Network.join(self, before: Stretch, after: Stretch) -> Stretch {
   Stretch {
     first: before.first,
     last: after.last,
-    metres: before.metres + @metres[before.last * @stops.size + after.first] + after.metres,
+    metres: before.metres + @legs.between(before.last, after.first) + after.metres,
     swing: before.swing.then(after.swing),
     ends_run: after.ends_run,
   }

@@ -54,7 +54,7 @@ pub fn Tour.new(network: Network, take order: List<Size>) -> Tour {
   var heads = List.filled(order.size + 1, network.departure())
   for at, point in order { heads[at + 1] = network.join(heads[at], network.stop(point)) }
 
-  var tails = List.filled(order.size + 1, network.stop(network.depot))
+  var tails = List.filled(order.size + 1, network.stop(network.depot()))
   for at, point in reverse order { tails[at] = network.join(network.stop(point), tails[at + 1]) }
 
   Tour { score: network.score(heads[order.size]), order, heads, tails }
@@ -62,10 +62,10 @@ pub fn Tour.new(network: Network, take order: List<Size>) -> Tour {
 
 // The kiosks that are visited, in order.
 pub fn Tour.route(self, network: Network) -> [Size] {
-  proved require is_tour(@order, network.depot)
-  claim result.all_distinct(site => site) and every site in result { site < network.depot }
+  proved require is_tour(@order, network.depot())
+  claim result.all_distinct(site => site) and every site in result { site < network.depot() }
 
-  @order[..@order.find(network.depot) else panic("a tour has the depot")]
+  @order[..@order.find(network.depot()) else panic("a tour has the depot")]
 }
 
 // Passes `offer` each move that changes the tour from this position on, with the score that it
