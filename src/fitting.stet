@@ -27,7 +27,7 @@ type Search {
 }
 
 // Returns the best route that it finds, which is no worse than any of the given orders, trimmed.
-pub fn best_route(day: Frozen<Day>, shift: Shift, given: [List<Size>]) -> Route {
+pub fn best_route_in_shift(day: Frozen<Day>, shift: Shift, given: [List<Size>]) -> Route {
   var search = Search.new(day, shift)
   var best = Route.new(search.town, [])
   for order in given { keep_better(edit best, Route.new(search.town, order)) }

@@ -1,13 +1,12 @@
-// Looks for a better order than the old planner's.
-import random
+// Looks for a better order than the old planner's, by choosing between two searches. The one in
+// rearranging.stet ignores time, and the one in fitting.stet keeps to a shift.
 import ./days { Day }
-import ./fitting
+import ./fitting { best_route_in_shift }
 import ./places { Place }
 import ./plans { Plan, is_better, moved_cash_is_not_left }
+import ./rearranging { best_order_ignoring_time }
 import ./scores { Score }
 import ./shifts { Shift }
-import ./stretches { Network }
-import ./tours { Move, Tour, is_tour }
 
 pub fn improve(old_plan: Plan) -> Plan {
   claim identical(result.day, old_plan.day)
@@ -24,9 +23,9 @@ pub fn improve(old_plan: Plan) -> Plan {
   claim result.moves_all_it_can() or identical(result, old_plan)
 
   order = if old_plan.day.shift is some(shift) {
-    best_within(shift, old_plan)
+    best_order_in_shift(shift, old_plan)
   } else {
-    best_route(old_plan)
+    best_order_ignoring_time(old_plan)
   }
 
   new_plan = Plan.serving(old_plan.day, order)
@@ -35,14 +34,14 @@ pub fn improve(old_plan: Plan) -> Plan {
   if Score.of(new_plan).beats(Score.of(old_plan)) { new_plan } else { old_plan }
 }
 
-fn best_within(shift: Shift, old_plan: Plan) -> List<Size> {
+fn best_order_in_shift(shift: Shift, old_plan: Plan) -> List<Size> {
   claim result.all_distinct(site => site)
     and every site in result { site < old_plan.day.sites.size }
 
   var given: List<List<Size>> = [old_plan.stops.map(stop => stop.site)]
-  if is_worth_ignoring_time(old_plan.day, shift) { given.push(best_route(old_plan)) }
+  if is_worth_ignoring_time(old_plan.day, shift) { given.push(best_order_ignoring_time(old_plan)) }
 
-  order = fitting.best_route(old_plan.day, shift, given).order
+  order = best_route_in_shift(old_plan.day, shift, given).order
   for at, site in order {
     if site >= old_plan.day.sites.size or order[..at].has(site) {
       panic("a route has only the day's kiosks, once each")
@@ -86,60 +85,4 @@ fn least_drives(day: Frozen<Day>, shift: Shift) -> List<F64> {
 
     F64(shift.minutes_to_drive(nearest)) / F64(sharing)
   })
-}
-
-fn best_route(old_plan: Plan) -> List<Size> {
-  claim result.all_distinct(site => site)
-    and every site in result { site < old_plan.day.sites.size }
-
-  network = Network.new(old_plan.day)
-  var best = Tour.new(network, starting_order(old_plan, network))
-  spec start = best.order
-  best.settle(network)
-
-  // A settled tour is only the best among its neighbours, so shake it and let it settle again. The
-  // seed is fixed, so the same input always gives the same plan.
-  var rng = random.new(1)
-  for _ in 0..shake_count(best.order.size) {
-    invariant is_permutation(best.order, start)
-
-    var order = copy best.order
-    shake(edit order, edit rng)
-    var tour = Tour.new(network, order)
-    tour.settle(network)
-    if tour.score.beats(best.score) { best = tour }
-  }
-
-  copy best.route(network)
-}
-
-// The old route, then the depot, and then the kiosks that it left out but are worth a visit.
-fn starting_order(old_plan: Plan, network: Network) -> List<Size> {
-  proved require network.depot() == old_plan.day.sites.size
-  claim is_tour(result, network.depot())
-
-  var order = old_plan.stops.map(stop => stop.site)
-  order.push(network.depot())
-  for at, site in old_plan.day.sites {
-    invariant every point in order {
-      point < at or point == network.depot() or old_plan.taken[point] != 0
-    }
-
-    if old_plan.taken[at] == 0 and site.full_amount() != 0 { order.push(at) }
-  }
-
-  order
-}
-
-// Settling takes time with the square of the number of points, so a larger tour gets fewer shakes.
-fn shake_count(points: Size) -> Int { min(300, 1_000_000 / (points * points)) }
-
-// Makes two random swaps of stretches, which one move can seldom undo.
-fn shake(edit order: [Size], edit rng: random.Rng) {
-  claim is_permutation(order, old order)
-
-  for _ in 0..2 {
-    cuts = List.filled_by(3, _ => rng.between(0, order.size)).sorted()
-    Move.swap(cuts[0], cuts[1], cuts[2], :neither).apply(edit order)
-  }
 }

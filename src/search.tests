@@ -1,3 +1,4 @@
+import random
 import ./days { Site }
 import ./samples { busy_day, courier, day, draw_place, scattered_day, shift, timed }
 import ./shifts { Hours }
