@@ -42,6 +42,8 @@ pub fn Site.shortage(self) -> Int { max(-@estimate, 0) }
 // The amount that serves this kiosk in full. A delivery is negative.
 pub fn Site.full_amount(self) -> Int { @spare() - @shortage() }
 
+pub fn Site.needs_visit(self) -> Bool { @full_amount() != 0 }
+
 // The same kiosk, with its spare cash or shortage rounded to the nearest multiple of the unit. But
 // spare cash is rounded down if collecting more would leave the kiosk below its reserve.
 pub fn Site.rounded(self, unit: Unit) -> Site {

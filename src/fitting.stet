@@ -46,15 +46,24 @@ pub fn best_route_in_shift(day: Frozen<Day>, shift: Shift, given: [List<Size>]) 
   search.refined(best, :distance, work / 8)
 }
 
+// The sites that need a visit, and where a run to that kiosk alone would fit the day's shift.
+pub fn visits_in_reach(day: Frozen<Day>) -> List<Size> {
+  at_depot = Plan.new(day)
+  var found = List<Size>()
+  for at, site in day.sites {
+    if site.needs_visit() and at_depot.can_reach(at) { found.push(at) }
+  }
+
+  found
+}
+
 // The seed is fixed, so the same input always gives the same plan.
 fn Search.new(day: Frozen<Day>, shift: Shift) -> Search {
   limit = day.courier.limit
   amounts = day.sites.map(site => site.full_amount().clamp(-limit, limit))
-  at_depot = Plan.new(day)
-  var useful = List<Size>()
-  for site, amount in amounts {
-    if amount != 0 and at_depot.can_reach(site) { useful.push(site) }
-  }
+
+  // With a limit of 0, no cash can change hands even where it's needed.
+  useful = visits_in_reach(day).filter(site => amounts[site] != 0)
 
   Search {
     town: Town.new(day, shift),

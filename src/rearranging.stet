@@ -42,7 +42,7 @@ fn starting_order(old_plan: Plan, network: Network) -> List<Size> {
       point < at or point == network.depot() or old_plan.taken[point] != 0
     }
 
-    if old_plan.taken[at] == 0 and site.full_amount() != 0 { order.push(at) }
+    if old_plan.taken[at] == 0 and site.needs_visit() { order.push(at) }
   }
 
   order

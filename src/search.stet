@@ -1,8 +1,7 @@
 // Looks for a better order than the old planner's, by choosing between two searches. The one in
 // rearranging.stet ignores time, and the one in fitting.stet keeps to a shift.
 import ./days { Day }
-import ./fitting { best_route_in_shift }
-import ./places { Place }
+import ./fitting { best_route_in_shift, visits_in_reach }
 import ./plans { Plan, is_better, moved_cash_is_not_left }
 import ./rearranging { best_order_ignoring_time }
 import ./scores { Score }
@@ -56,7 +55,7 @@ const few_visits = 500
 
 // The route that ignores time is hard to beat if most of it fits, and not worth finding otherwise.
 fn is_worth_ignoring_time(day: Frozen<Day>, shift: Shift) -> Bool {
-  visits = day.sites.count(site => site.full_amount() != 0)
+  visits = day.sites.count(site => site.needs_visit())
   minutes = shift.hours.end - shift.hours.start
   if shift.stop_minutes > 0 { return visits * shift.stop_minutes <= 2 * minutes }
   if visits <= few_visits { return true }
@@ -70,12 +69,7 @@ fn is_worth_ignoring_time(day: Frozen<Day>, shift: Shift) -> Bool {
 // For each kiosk that needs a visit and is within reach, the fewest minutes that it could take to
 // drive there from another place. The kiosks at one place share that drive.
 fn least_drives(day: Frozen<Day>, shift: Shift) -> List<F64> {
-  at_depot = Plan.new(day)
-  var places = List<Place>()
-  for at, site in day.sites {
-    if site.full_amount() != 0 and at_depot.can_reach(at) { places.push(site.kiosk.place) }
-  }
-
+  places = visits_in_reach(day).map(site => day.sites[site].kiosk.place)
   places.map(place => {
     var nearest = place.metres_to(day.courier.depot), sharing = 0
     for other in places {

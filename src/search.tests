@@ -1,5 +1,6 @@
 import random
 import ./days { Site }
+import ./places { Place }
 import ./samples { busy_day, courier, day, draw_place, scattered_day, shift, timed }
 import ./shifts { Hours }
 
