@@ -279,3 +279,23 @@ test "kiosks that are shut all shift don't count as fitting it" {
   today = timed(large_day(600, 0.01, 1), hours, List.filled_by(shut, site => (Size(site), 0, 420)))
   expect is_worth_ignoring_time(today, hours) == expected
 }
+
+test "the slow search runs if the stops at half of the kiosks fit, to the minute" {
+  // Half of seven stops take 35 minutes. A kiosk that needs no visit doesn't count.
+  today = day(0, 100, List.filled(7, (1, 5)) + [(1, 0)])
+  expect is_worth_ignoring_time(timed(today, shift(35)), shift(35))
+  expect not is_worth_ignoring_time(timed(today, shift(34)), shift(34))
+}
+
+test "with stops of 0 minutes, it's the drives to half that must fit, if there are over 500" {
+  // The kiosks are a minute apart, and half of 501 takes 251 drives.
+  (visits, minutes, expected) = each((500, 1, true), (501, 250, false), (501, 251, true))
+  sites = List.filled_by(visits, at => Site {
+    kiosk: samples.kiosk_at(Place { latitude: 0.0, longitude: F64(at + 1) / 10_000.0 }, 1),
+    estimate: 1,
+  })
+
+  hours = shift(minutes, stop_minutes: 0)
+  today = timed(Day { courier: courier(0, 100), sites }, hours)
+  expect is_worth_ignoring_time(today, hours) == expected
+}
