@@ -50,20 +50,39 @@ fn best_order_in_shift(shift: Shift, old_plan: Plan) -> List<Size> {
   order
 }
 
+// The route that ignores time is hard to beat if most of it fits, and not worth finding otherwise.
+// So it's tried unless the shift is too short for half of the kiosks that need a visit.
+fn is_worth_ignoring_time(day: Frozen<Day>, shift: Shift) -> Bool {
+  visits = day.sites.count(site => site.needs_visit())
+  half = F64(visits) / 2.0
+  minutes = F64(shift.hours.end - shift.hours.start)
+
+  match bottleneck(shift, visits) {
+    :stopping => half * F64(shift.stop_minutes) <= minutes
+    :driving => least_driving(day, shift, half) is some(needed) and needed <= minutes
+    :neither => true
+  }
+}
+
+// What's taken to keep kiosks out of a shift. Only one is counted, which is a rough guide, but a
+// closer one would change the plans of some days.
+type Bottleneck = stopping | driving | neither
+
 // The search that ignores time takes a second or two for this many kiosks, and minutes for 5,000.
 const few_visits = 500
 
-// The route that ignores time is hard to beat if most of it fits, and not worth finding otherwise.
-fn is_worth_ignoring_time(day: Frozen<Day>, shift: Shift) -> Bool {
-  visits = day.sites.count(site => site.needs_visit())
-  minutes = shift.hours.end - shift.hours.start
-  if shift.stop_minutes > 0 { return visits * shift.stop_minutes <= 2 * minutes }
-  if visits <= few_visits { return true }
+// Any number of stops of 0 minutes would fit, so by them alone the slow search would always run.
+// Then the driving is counted instead, unless there are so few kiosks that the search is quick.
+fn bottleneck(shift: Shift, visits: Size) -> Bottleneck {
+  if shift.stop_minutes > 0 { :stopping } else if visits > few_visits { :driving } else { :neither }
+}
 
-  // The stops take no time, so it's the driving that limits them.
+// The fewest minutes that it could take to drive to at least this many kiosks. It's none if there
+// aren't so many within reach.
+fn least_driving(day: Frozen<Day>, shift: Shift, kiosks: F64) -> F64? {
+  count = kiosks.ceil().to_int() else panic("a number of kiosks is finite")
   drives = least_drives(day, shift).sorted_by(drive => drive)
-  half = visits.ceil_div(2)
-  half <= drives.size and drives[..half].sum() <= F64(minutes)
+  if count <= drives.size { drives[..count].sum() } else { none }
 }
 
 // For each kiosk that needs a visit and is within reach, the fewest minutes that it could take to
