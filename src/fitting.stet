@@ -3,17 +3,15 @@
 // Rearranging a long route can't do that, since most of its kiosks have to go. So this builds
 // routes a stop at a time, each around a pair of kiosks that's drawn by lot. It then refines them,
 // by taking out a few stops and filling the time again, over and over.
+//
+// The constants here, and the amounts and shares of work, were simply tuned, and follow from no
+// rule. Other values would still give valid plans, but not the same ones.
 import random
 import ./days { Courier, Day }
 import ./plans { Plan }
 import ./routes { Detour, Route, Town }
 import ./scores { Score }
 import ./shifts { Shift }
-
-const most_removed = 10
-
-// About how many of the kiosks that a route leaves out are tried each time that it's refilled.
-const sample_size = 20
 
 type Search {
   town: Town,
@@ -114,11 +112,21 @@ data Taste {
   minutes_per_metre: F64,
 }
 
+// The most minutes that a stop is charged beyond its own. The least is 1, which keeps a stop of 0
+// minutes from being free.
+const most_extra_minutes = 1000.0
+
 fn Search.draw_taste(edit self) -> Taste {
+  // A float is at least 0 and below 1, so a collection is always worth something.
+  collecting = 1.0 - @rng.float()
+
+  // Squaring keeps most of these low, with half of them under six minutes.
+  extra_minutes = most_extra_minutes.pow(@rng.float().powi(2))
+  metres_an_hour = 1000 * @town.shift.speed
   Taste {
-    collecting: 1.0 - @rng.float(),
-    overhead: F64(@town.shift.stop_minutes) + 1000.0.pow(@rng.float().powi(2)),
-    minutes_per_metre: 60.0 / F64(1000 * @town.shift.speed),
+    collecting,
+    overhead: F64(@town.shift.stop_minutes) + extra_minutes,
+    minutes_per_metre: 60.0 / F64(metres_an_hour),
   }
 }
 
@@ -127,12 +135,17 @@ inline fn Taste.worth(self, detour: Detour) -> F64 {
     / (@overhead + @minutes_per_metre * F64(detour.metres))
 }
 
+// Adding a stop looks at each gap for each candidate. Its other work, such as building the longer
+// route, is counted as this many more candidates, and this many gaps beyond one for each stop.
+const extra_candidates = 10
+const extra_gaps = 3
+
 // Keeps adding the candidate that's worth most, until none fits and moves cash.
 fn Search.filled(edit self, take start: Route, take candidates: List<Size>) -> Route {
   var route = start, waiting = candidates
   taste = @draw_taste()
   loop {
-    @work += (waiting.size + 10) * (route.order.size + 3)
+    @work += (waiting.size + extra_candidates) * (route.order.size + extra_gaps)
     var best: (Size, Size)? = none, best_worth = 0.0, fitting = List<Size>()
     for site in waiting {
       var fits = false
@@ -179,14 +192,21 @@ fn share_of(total: Int, share: F64) -> Int {
   (F64(total) * share).ceil().to_int() else panic("a share of a score is a finite number")
 }
 
+// At first, a route may be worse by this part of one stop's share of the score, on average.
+const starting_heat = 0.3
+
 // Simulated annealing. A route that's worse by a part of one stop's share is taken too, to get away
 // from one that no small change improves. That part shrinks to nothing as the work runs out.
 fn Search.refined(edit self, start: Route, aim: Aim, work: Int) -> Route {
   var best = copy start, current = copy start
   until = @work + work
   while @work < until {
-    heat = 0.3 * F64(until - @work) / F64(work) / F64(current.order.size + 1)
-    bar = relaxed(current.score, @open_aim(aim, best.score), heat * -(1.0 - @rng.float()).ln())
+    // The depot counts as a stop, so an empty route has a share too.
+    heat = starting_heat * F64(until - @work) / F64(work) / F64(current.order.size + 1)
+
+    // This is an exponential draw, which is 1 on average and now and then much more.
+    luck = -(1.0 - @rng.float()).ln()
+    bar = relaxed(current.score, @open_aim(aim, best.score), heat * luck)
     next = @rebuilt(current)
     if next.score.beats(best.score) { best = next }
     if not bar.beats(next.score) { current = next }
@@ -195,15 +215,24 @@ fn Search.refined(edit self, start: Route, aim: Aim, work: Int) -> Route {
   best
 }
 
+// About how many of the kiosks that a route leaves out are tried each time that it's refilled.
+const sample_size = 20
+
+// No kiosk is sure to be tried, or a route would too often be filled just as it was.
+const highest_chance = 0.9
+
+// The work of a rebuild, apart from drawing for each kiosk and filling the route.
+const work_to_rebuild = 100
+
 // Disturbs the route, and fills it again from most of the kiosks that it lost and some others.
 fn Search.rebuilt(edit self, route: Route) -> Route {
   order = @disturbed(route.order)
   start = Route.new(@town, order, keeps_idle: true)
-  var chances = List.filled(
-    @amounts.size,
-    min(F64(sample_size) / F64(@useful.size - route.order.size + 1), 0.9),
-  )
-  for site in route.order { chances[site] = 0.9 }
+
+  // One is added since the route may leave out none.
+  left_out = @useful.size - route.order.size + 1
+  var chances = List.filled(@amounts.size, min(F64(sample_size) / F64(left_out), highest_chance))
+  for site in route.order { chances[site] = highest_chance }
   for site in start.order { chances[site] = 0.0 }
 
   var candidates = List<Size>()
@@ -211,19 +240,25 @@ fn Search.rebuilt(edit self, route: Route) -> Route {
     if @rng.chance(chances[site]) { candidates.push(site) }
   }
 
-  @work += 100 + @useful.size
+  @work += work_to_rebuild + @useful.size
   @filled(start, candidates)
 }
 
+const most_removed = 10
+const chance_to_scatter = 0.4  // that the stops are removed from anywhere, and not as one stretch
+const chance_to_reverse = 0.3  // that once a stretch is removed, part of the rest is reversed
+const chance_to_force = 0.2    // that a kiosk is put in by lot
+
+// Takes out a few stops, and sometimes changes the order in ways that filling never would.
 fn Search.disturbed(edit self, stops: [Size]) -> List<Size> {
   var order = copy stops
   count = @rng.between(0, min(order.size, most_removed))
-  if @rng.chance(0.4) {
+  if @rng.chance(chance_to_scatter) {
     for _ in 0..count { _ = order.remove(@rng.below(order.size)) }
   } else {
     from = @rng.between(0, order.size - count)
     order.remove_range(from, from + count)
-    if @rng.chance(0.3) {
+    if @rng.chance(chance_to_reverse) {
       to = @rng.between(0, order.size)
       order[min(from, to)..max(from, to)].reverse()
     }
@@ -231,7 +266,7 @@ fn Search.disturbed(edit self, stops: [Size]) -> List<Size> {
 
   // A kiosk that's never the best next one may still be part of the best route.
   forced = @useful[@rng.below(@useful.size)]
-  if @rng.chance(0.2) and not order.has(forced) {
+  if @rng.chance(chance_to_force) and not order.has(forced) {
     order.insert(@rng.between(0, order.size), forced)
   }
 
