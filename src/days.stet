@@ -16,11 +16,11 @@ const max_unit = 100_000
 // The banknote or bundle that amounts are rounded to, in shillings.
 pub type Unit = Int where 1 <= it <= max_unit
 
-// An estimate that may have been rounded, which can take a shortage past the largest one.
+// The surplus or shortage that plans go by. It's the old planner's estimate, or with --round the
+// rounded amount that takes its place. Rounding can take a shortage past the largest estimate.
 type Figure = Int where -2 * max_shillings - max_unit <= it <= 2 * max_shillings
 
-// A kiosk with the old planner's estimate for it, or the rounded figure that takes its place.
-pub data Site { kiosk: Kiosk, estimate: Figure }
+pub data Site { kiosk: Kiosk, figure: Figure }
 
 // Without a shift, time plays no part. All of the day's cash comes in whole units.
 pub data Day { courier: Courier, sites: List<Site>, shift: Shift? = none, unit: Unit = 1 }
@@ -31,13 +31,13 @@ pub data Day { courier: Courier, sites: List<Site>, shift: Shift? = none, unit: 
 // What may be collected. An estimated surplus can count deposits that haven't been made yet, so it
 // may be more than the kiosk holds above its reserve.
 pub fn Site.spare(self) -> Shillings {
-  claim result == 0 or (result <= @estimate and @kiosk.cash - result >= @kiosk.reserve)
-  claim result >= @estimate or @kiosk.cash - result <= @kiosk.reserve
+  claim result == 0 or (result <= @figure and @kiosk.cash - result >= @kiosk.reserve)
+  claim result >= @figure or @kiosk.cash - result <= @kiosk.reserve
 
-  max(min(@estimate, @kiosk.cash - @kiosk.reserve), 0)
+  max(min(@figure, @kiosk.cash - @kiosk.reserve), 0)
 }
 
-pub fn Site.shortage(self) -> Int { max(-@estimate, 0) }
+pub fn Site.shortage(self) -> Int { max(-@figure, 0) }
 
 // The amount that serves this kiosk in full. A delivery is negative.
 pub fn Site.full_amount(self) -> Int { @spare() - @shortage() }
@@ -63,7 +63,7 @@ pub fn Site.rounded(self, unit: Unit) -> Site {
 
   var spare = nearest_multiple(@spare(), unit)
   if spare > 0 and @kiosk.cash - spare < @kiosk.reserve { spare -= unit }
-  Site { kiosk: @kiosk, estimate: spare - nearest_multiple(@shortage(), unit) }
+  Site { kiosk: @kiosk, figure: spare - nearest_multiple(@shortage(), unit) }
 }
 
 // A half is rounded up.

@@ -1,7 +1,7 @@
 import ./samples { kiosk }
 
 fn rounded_amount(estimate: Estimate, above_reserve: Int, unit: Unit) -> Int {
-  Site { kiosk: kiosk(1, above_reserve), estimate }.rounded(unit).full_amount()
+  Site { kiosk: kiosk(1, above_reserve), figure: estimate }.rounded(unit).full_amount()
 }
 
 test "spare cash and shortages go to the nearest multiple, and a half goes up" {
@@ -40,6 +40,6 @@ test "the largest figures can be rounded" {
   most = max_shillings
   expect rounded_amount(-2 * most, 0, 3) == -2 * most - 1
 
-  full = Site { kiosk: Kiosk { ..kiosk(1, 0), cash: most, reserve: 0 }, estimate: 2 * most }
+  full = Site { kiosk: Kiosk { ..kiosk(1, 0), cash: most, reserve: 0 }, figure: 2 * most }
   expect full.rounded(6).full_amount() == most - 4
 }

@@ -38,7 +38,7 @@ BadAnswer is Shown {
 pub spec fn follows(plan: Plan, answer: Answer) -> Bool {
   plan.day.sites.size == answer.estimates.size
     and plan.stops.size == answer.visits.size
-    and every at, site in plan.day.sites { site.estimate == answer.estimates[at] }
+    and every at, site in plan.day.sites { site.figure == answer.estimates[at] }
     and every at, stop in plan.stops {
       stop.site == answer.visits[at].kiosk and stop.amount == answer.visits[at].amount
     }
@@ -77,7 +77,7 @@ pub fn old_plan(kiosks: [Kiosk], courier: Courier) -> Plan {
   if answer.estimates.size != kiosks.size { fail BadAnswer.wrong_estimate_count }
 
   sites =
-    List.filled_by(kiosks.size, at => Site { kiosk: kiosks[at], estimate: answer.estimates[at] })
+    List.filled_by(kiosks.size, at => Site { kiosk: kiosks[at], figure: answer.estimates[at] })
   var plan = Plan.new(Frozen.of(Day { courier, sites }))
   for at, visit in answer.visits {
     invariant plan.stops.size == at

@@ -161,6 +161,6 @@ test "a valid answer is kept as it is, even if it could have moved more" {
   visits: List<Visit> = [Visit { kiosk: 1, amount: 7 }, Visit { kiosk: 0, amount: -3 }]
   OldPlanner.plan.answer_next(:ok(Answer { estimates: [-25, 40], visits }))
   plan = old_plan([kiosk(1, -10), kiosk(2, 10)], courier(0, 100))
-  expect plan.day.sites.map(site => site.estimate) == [-25, 40]
+  expect plan.day.sites.map(site => site.figure) == [-25, 40]
   expect plan.stops.map(stop => Visit { kiosk: stop.site, amount: stop.amount }) == visits
 }

@@ -62,15 +62,15 @@ claim before legacy.old_plan(planned, courier) {
   } and any sheets.parse returned parsed { identical(planned, parsed.kiosks) }
 }
 
-// The report is given the old planner's plan, trimmed if there's a shift or a unit to round to, and
-// then the search's.
+// The report is given the old planner's plan, reworked if there's a shift or a unit to round to,
+// and then the search's.
 claim before search.improve(start) {
   any legacy.old_plan returned plan {
     if start.day.shift is none and start.day.unit == 1 {
       identical(start, plan)
     } else {
-      any Plan.trimmed(whole, _, _) returned trimmed {
-        identical(whole, plan) and identical(start, trimmed)
+      any Plan.reworked(whole, _, _) returned reworked {
+        identical(whole, plan) and identical(start, reworked)
       }
     }
   }
@@ -150,10 +150,12 @@ fn run(options: Options) {
     fail Failure { exit_code: 1, message: "{e}" }
   }
 
+  // Reworking has each stop move all that it can, which could change the Python's own amounts. With
+  // nothing to trim or round, the old plan has to be exactly what the Python gave.
   old_plan = if options.shift is none and options.round == 1 {
     whole_run
   } else {
-    whole_run.trimmed(options.courier_shift(), options.round)
+    whole_run.reworked(options.courier_shift(), options.round)
   }
 
   output = report.of_plans(old_plan, search.improve(old_plan))

@@ -22,14 +22,14 @@ pub spec fn taken_from(site: Int, stops: [Stop]) -> Int {
 
 // The shortage that these stops leave, over all the kiosks.
 pub spec fn need_left(day: Day, stops: [Stop]) -> Int {
-  range_list(0, day.sites.size).sum(at => max(taken_from(at, stops) - day.sites[at].estimate, 0))
+  range_list(0, day.sites.size).sum(at => max(taken_from(at, stops) - day.sites[at].figure, 0))
 }
 
 // The cash that could still be collected after these stops, over all the kiosks.
 pub spec fn spare_left(day: Day, stops: [Stop]) -> Int {
   range_list(0, day.sites.size).sum(at => {
     site = day.sites[at]
-    max(min(site.estimate, site.kiosk.cash - site.kiosk.reserve) - max(taken_from(at, stops), 0), 0)
+    max(min(site.figure, site.kiosk.cash - site.kiosk.reserve) - max(taken_from(at, stops), 0), 0)
   })
 }
 
@@ -115,9 +115,7 @@ pub type Plan {
   claim every later in 0..@stops.size {
     every earlier in 0..later { @stops[earlier].site != @stops[later].site }
   }
-  claim every at, site in @day.sites {
-    min(site.estimate, 0) <= @taken[at] <= max(site.estimate, 0)
-  }
+  claim every at, site in @day.sites { min(site.figure, 0) <= @taken[at] <= max(site.figure, 0) }
 
   // Every amount can be handed over in whole units.
   claim every stop in @stops { stop.amount % @day.unit == 0 }
@@ -335,7 +333,7 @@ pub fn Plan.serve(edit self, site: Size) {
 pub spec fn may_move(day: Day, order: [Size], amounts: [Int]) -> Bool {
   amounts.size == order.size and every at, amount in amounts {
     day.sites.get(order[at]) is some(site)
-      and min(site.estimate, 0) <= amount <= max(site.estimate, 0)
+      and min(site.figure, 0) <= amount <= max(site.figure, 0)
       and (amount <= 0 or site.kiosk.cash - amount >= site.kiosk.reserve)
       and 0 <= day.courier.starting_cash + amounts[..at + 1].sum() <= day.courier.limit
   }
@@ -392,7 +390,7 @@ pub fn Plan.serving(day: Frozen<Day>, order: [Size]) -> Plan {
 
 // Takes this plan's kiosks in order, with their figures rounded to the unit. It passes over those
 // where no cash would then change hands, and those that there isn't time for.
-pub fn Plan.trimmed(self, shift: Shift?, unit: Unit = 1) -> Plan {
+pub fn Plan.reworked(self, shift: Shift?, unit: Unit = 1) -> Plan {
   proved require @day.courier.starting_cash % unit == 0 and @day.courier.limit % unit == 0
   claim identical(result.day.courier, @day.courier) and result.day.sites.size == @day.sites.size
   claim every at, site in result.day.sites { identical(site, @day.sites[at].rounded(unit)) }
@@ -434,7 +432,7 @@ proof fn holding_back_never_helps(
 // of spare cash.
 pub proof fn moved_cash_is_not_left(plan: Plan) {
   claim need_left(plan.day, plan.stops)
-    == plan.day.sites.sum(site => max(-site.estimate, 0)) - plan.delivered
+    == plan.day.sites.sum(site => max(-site.figure, 0)) - plan.delivered
   claim spare_left(plan.day, plan.stops)
     == plan.day.sites.sum(site => Int(site.spare())) - plan.collected
 }
@@ -442,19 +440,19 @@ pub proof fn moved_cash_is_not_left(plan: Plan) {
 // The shortage that's left at one kiosk.
 pub fn Plan.unmet_at(self, site: Size) -> Int {
   require site < @taken.size
-  claim result == max(taken_from(site, @stops) - @day.sites[site].estimate, 0)
+  claim result == max(taken_from(site, @stops) - @day.sites[site].figure, 0)
 
   @day.sites[site].shortage() + min(@taken[site], 0)
 }
 
 pub fn Plan.unmet(self) -> Int {
   claim result == need_left(@day, @stops)
-  claim result == @day.sites.sum(site => max(-site.estimate, 0)) - @delivered
+  claim result == @day.sites.sum(site => max(-site.figure, 0)) - @delivered
 
   var total = 0
   for at in 0..@taken.size {
     invariant total
-      == @day.sites[..at].sum(site => max(-site.estimate, 0))
+      == @day.sites[..at].sum(site => max(-site.figure, 0))
         - @taken[..at].sum(amount => max(-amount, 0))
 
     total += @unmet_at(at)

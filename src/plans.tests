@@ -21,7 +21,7 @@ test "a plan with no stops returns the starting cash" {
 }
 
 test "an estimate that's too hopeful can't take a kiosk below its reserve" {
-  sites = [Site { kiosk: kiosk(1, 10), estimate: 90 }, Site { kiosk: kiosk(2, -10), estimate: 90 }]
+  sites = [Site { kiosk: kiosk(1, 10), figure: 90 }, Site { kiosk: kiosk(2, -10), figure: 90 }]
   plan = Plan.serving(Frozen.of(Day { courier: courier(20, 1000), sites }), [0, 1])
   expect plan.taken == [10, 0]
 }
@@ -69,13 +69,13 @@ test "a stop is refused one minute past closing or the shift's end, and allowed 
 test "trimming goes on past a kiosk that doesn't fit, and works the amounts out afresh" {
   whole = Plan.serving(day(0, 100, [(8, 90), (1, 70), (2, -100), (3, 5), (1, 9)]), [0, 1, 2, 3])
   expect whole.taken == [90, 10, -100, 5, 0] and whole.back_at() is none
-  expect timetable(whole.trimmed(shift(40))) == [(1, 70, 2, 12), (2, -70, 14, 24)]
-  expect whole.trimmed(shift(1440)).taken == whole.taken
+  expect timetable(whole.reworked(shift(40))) == [(1, 70, 2, 12), (2, -70, 14, 24)]
+  expect whole.reworked(shift(1440)).taken == whole.taken
 }
 
 test "if nothing fits, the courier is back at the starting time" {
   late = Shift { ..shift(600), hours: shifts.Hours { start: 590, end: 600 } }
-  plan = Plan.serving(day(0, 100, [(1, 50)]), [0]).trimmed(late)
+  plan = Plan.serving(day(0, 100, [(1, 50)]), [0]).reworked(late)
   expect plan.stops.is_empty() and plan.back_at() == 590
 }
 
@@ -84,19 +84,19 @@ test "rounding keeps the order, and passes over a kiosk where nothing can then b
   whole = Plan.serving(day(0, 50, kiosks), [0, 1, 2, 3, 4, 5])
   expect whole.taken == [14, -10, -4, 4, 46, -25, 0, 0]
 
-  rounded = whole.trimmed(none, unit: 10)
+  rounded = whole.reworked(none, unit: 10)
   expect rounded.taken == [10, -10, 0, 0, 50, -30, 0, 0] and rounded.back_at() is none
   expect (rounded.unmet(), rounded.uncollected()) == (10, 80)
 }
 
 test "a kiosk that's passed over for time leaves its rounded cash for a later one" {
   whole = Plan.serving(day(10, 50, [(8, -6), (2, -5)]), [0, 1])
-  expect whole.trimmed(none, unit: 10).taken == [-10, 0]
-  expect timetable(whole.trimmed(shift(20), unit: 10)) == [(1, -10, 4, 14)]
+  expect whole.reworked(none, unit: 10).taken == [-10, 0]
+  expect timetable(whole.reworked(shift(20), unit: 10)) == [(1, -10, 4, 14)]
 }
 
 test "an amount that isn't in whole units is refused" {
-  plan = Plan.new(day(30, 100, [(1, 50), (2, -50)])).trimmed(none, unit: 10)
+  plan = Plan.new(day(30, 100, [(1, 50), (2, -50)])).reworked(none, unit: 10)
   expect plan.refusal(0, 25) == :odd_amount and plan.refusal(0, 20) is none
   expect plan.refusal(1, -25) == :odd_amount and plan.refusal(1, -20) is none
 }

@@ -34,7 +34,7 @@ pub fn kiosk_at(place: Place, above_reserve: Int, history: [Trade] = []) -> Kios
 
 // Each kiosk is given as its steps east and its surplus.
 pub fn day(starting_cash: Shillings, limit: Shillings, kiosks: [(Int, Int)]) -> Frozen<Day> {
-  sites = kiosks.map(((east, surplus)) => Site { kiosk: kiosk(east, surplus), estimate: surplus })
+  sites = kiosks.map(((east, surplus)) => Site { kiosk: kiosk(east, surplus), figure: surplus })
   Frozen.of(Day { courier: courier(starting_cash, limit), sites })
 }
 
@@ -76,7 +76,7 @@ fn draw_day(
     surplus = rng.between(-most, most)
     var drawn = kiosk_at(draw_place(degrees_wide, edit rng), surplus)
     if has_hours { drawn.hours = draw_hours(edit rng) }
-    Site { kiosk: drawn, estimate: surplus }
+    Site { kiosk: drawn, figure: surplus }
   })
 
   limit = rng.between(most / 2, most * 5 / 2)

@@ -83,7 +83,7 @@ fn best_ending(today: Day, visited: [Int], left: [Int], here: Place, cash: Int) 
   for at, site in today.sites {
     if visited.has(at) { continue }
 
-    for amount in min(site.estimate, 0)..=max(site.estimate, 0) {
+    for amount in min(site.figure, 0)..=max(site.figure, 0) {
       if amount == 0 or not 0 <= cash + amount <= today.courier.limit { continue }
 
       var still_left = copy left
@@ -102,7 +102,7 @@ test "on 100 days with five kiosks, no route does better with any amounts" {
   set_time_limit(120s)
   for seed in 0..100 {
     today = scattered_day(5, 4, u64(seed))
-    surpluses = today.sites.map(site => Int(site.estimate))
+    surpluses = today.sites.map(site => Int(site.figure))
     plan = improve(Plan.new(today))
     expect (plan.unmet(), plan.uncollected(), plan.metres())
       == best_ending(today, [], surpluses, today.courier.depot, today.courier.starting_cash)
@@ -156,7 +156,7 @@ fn best_in_time(today: Day, shift: Shift, so_far: Progress, tries_less: Bool) ->
     leave = max(arrive, site.kiosk.hours.start) + shift.stop_minutes
     if so_far.visited.has(at) or leave > min(site.kiosk.hours.end, shift.hours.end) { continue }
 
-    most = Int(site.estimate).clamp(-so_far.cash, today.courier.limit - so_far.cash)
+    most = Int(site.figure).clamp(-so_far.cash, today.courier.limit - so_far.cash)
     for size in (if tries_less { 1 } else { max(most.abs(), 1) })..=most.abs() {
       var next = Progress {
         visited: so_far.visited + [at],
@@ -179,7 +179,7 @@ fn is_best_in_time(today: Frozen<Day>, tries_less: Bool) -> Bool {
   shift = today.shift else panic("the day has a shift")
   at_depot = Progress {
     visited: [],
-    left: today.sites.map(site => Int(site.estimate)),
+    left: today.sites.map(site => Int(site.figure)),
     here: today.courier.depot,
     now: shift.hours.start,
     cash: today.courier.starting_cash,
@@ -209,7 +209,7 @@ test "a shift that has room for everything gives no worse a plan than none" {
   set_time_limit(120s)
   for seed in 0..3 {
     idle = Plan.new(scattered_day(20, 100, u64(seed)))
-    timed_plan = improve(idle.trimmed(Shift { ..shift(1440, stop_minutes: 1), speed: 200 }))
+    timed_plan = improve(idle.reworked(Shift { ..shift(1440, stop_minutes: 1), speed: 200 }))
     expect not Score.of(improve(idle)).beats(Score.of(timed_plan))
   }
 }
@@ -223,7 +223,7 @@ test "a kiosk that's only reached in time through another keeps its place" {
     courier: courier(0, 100),
     sites: kiosks.map(((place, surplus)) => Site {
       kiosk: samples.kiosk_at(place, surplus),
-      estimate: surplus,
+      figure: surplus,
     }),
   }
 
@@ -241,7 +241,7 @@ fn large_day(places: Size, degrees_wide: F64, seed: u64) -> Frozen<Day> {
   var rng = random.new(seed)
   spots = List.filled_by(places, _ => draw_place(degrees_wide, edit rng))
   sites =
-    List.filled_by(600, at => Site { kiosk: samples.kiosk_at(spots[at % places], 1), estimate: 1 })
+    List.filled_by(600, at => Site { kiosk: samples.kiosk_at(spots[at % places], 1), figure: 1 })
   Frozen.of(Day { courier: courier(0, 1000), sites })
 }
 
@@ -292,7 +292,7 @@ test "with stops of 0 minutes, it's the drives to half that must fit, if there a
   (visits, minutes, expected) = each((500, 1, true), (501, 250, false), (501, 251, true))
   sites = List.filled_by(visits, at => Site {
     kiosk: samples.kiosk_at(Place { latitude: 0.0, longitude: F64(at + 1) / 10_000.0 }, 1),
-    estimate: 1,
+    figure: 1,
   })
 
   hours = shift(minutes, stop_minutes: 0)

@@ -16,8 +16,8 @@ fn walked(today: Day, order: [Size]) -> Score {
   var score = Score { delivered: 0, collected: 0, metres: 0 }
   for point in order {
     site = today.sites.get(point) else break
-    collected = min(max(site.estimate, 0), today.courier.limit - cash)
-    delivered = min(max(-site.estimate, 0), cash)
+    collected = min(max(site.figure, 0), today.courier.limit - cash)
+    delivered = min(max(-site.figure, 0), cash)
     cash += collected - delivered
     score.collected += collected
     score.delivered += delivered
