@@ -2,7 +2,7 @@
 // rearranging.stet ignores time, and the one in fitting.stet keeps to a shift.
 import ./days { Day }
 import ./fitting { best_route_in_shift, visits_in_reach }
-import ./plans { Plan, is_better, moved_cash_is_not_left }
+import ./plans { Plan, is_better, need_left, spare_left }
 import ./rearranging { best_order_ignoring_time }
 import ./scores { Score }
 import ./shifts { Shift }
@@ -31,6 +31,15 @@ pub fn improve(old_plan: Plan) -> Plan {
   proof moved_cash_is_not_left(old_plan)
   proof moved_cash_is_not_left(new_plan)
   if Score.of(new_plan).beats(Score.of(old_plan)) { new_plan } else { old_plan }
+}
+
+// Every shilling that's delivered is one less of need, and every one that's collected is one less
+// of spare cash. So scores rank plans just as `is_better` does.
+pub proof fn moved_cash_is_not_left(plan: Plan) {
+  claim need_left(plan.day, plan.stops)
+    == plan.day.sites.sum(site => max(-site.figure, 0)) - plan.delivered
+  claim spare_left(plan.day, plan.stops)
+    == plan.day.sites.sum(site => Int(site.spare())) - plan.collected
 }
 
 fn best_order_in_shift(shift: Shift, old_plan: Plan) -> List<Size> {
