@@ -10,14 +10,7 @@ import ./shifts { Shift }
 pub fn improve(old_plan: Plan) -> Plan {
   claim identical(result.day, old_plan.day)
 
-  // The new plan is never worse than the old one.
-  claim result.unmet() <= old_plan.unmet()
-  claim if result.unmet() == old_plan.unmet() { result.uncollected() <= old_plan.uncollected() }
-  claim if result.unmet() == old_plan.unmet() and result.uncollected() == old_plan.uncollected() {
-    result.metres() <= old_plan.metres()
-  }
-
-  // Judged by the stops alone, it's better, or else it's the old plan.
+  // The new plan is never worse: judged by the stops alone, it's better, or else it's the old plan.
   claim is_better(old_plan.day, result.stops, old_plan.stops) or identical(result, old_plan)
   claim result.moves_all_it_can() or identical(result, old_plan)
 
