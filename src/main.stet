@@ -52,6 +52,22 @@ fn Options.courier_shift(self) -> Shift? {
   Shift { hours: try @shift, speed: @speed else 20, stop_minutes: @stop_minutes else 10 }
 }
 
+// These claims follow the steps of `run`, in order, and say what each step is given.
+
+// The kiosks' hours are read just when there's a shift.
+claim before sheets.parse(_, uses_hours) {
+  any cli.read<Options>(_, _, _, _, _) returned options {
+    uses_hours == (options.shift is not none)
+  }
+}
+
+// The kiosks that were read are held to the command line's depot and radius, and to no others.
+claim before radius.refuse_beyond(checked, depot, radius) {
+  any cli.read<Options>(_, _, _, _, _) returned options {
+    identical(depot, options.depot) and radius == options.radius
+  } and any sheets.parse returned parsed { identical(checked, parsed.kiosks) }
+}
+
 // The plans are made with the limit, the starting cash and the depot on the command line, and for
 // the kiosks that were read.
 claim before legacy.old_plan(planned, courier) {
@@ -62,8 +78,7 @@ claim before legacy.old_plan(planned, courier) {
   } and any sheets.parse returned parsed { identical(planned, parsed.kiosks) }
 }
 
-// The report is given the old planner's plan, reworked if there's a shift or a unit to round to,
-// and then the search's.
+// The search starts from the old planner's plan, reworked if there's a shift or a unit to round to.
 claim before search.improve(start) {
   any legacy.old_plan returned plan {
     if start.day.shift is none and start.day.unit == 1 {
@@ -76,6 +91,7 @@ claim before search.improve(start) {
   }
 }
 
+// The report is given the plan that the search started from, and the one that it found.
 claim before report.of_plans(old_plan, new_plan) {
   any search.improve(start) returned found {
     identical(old_plan, start) and identical(new_plan, found)
@@ -105,13 +121,6 @@ claim before report.of_plans(old_plan, new_plan) {
   }
 }
 
-// The kiosks' hours are read just when there's a shift.
-claim before sheets.parse(_, uses_hours) {
-  any cli.read<Options>(_, _, _, _, _) returned options {
-    uses_hours == (options.shift is not none)
-  }
-}
-
 // No plan is reported for a day that has a kiosk beyond the radius, whether it's a stop or not.
 claim before report.of_plans(old_plan, new_plan) {
   any cli.read<Options>(_, _, _, _, _) returned options {
@@ -121,13 +130,7 @@ claim before report.of_plans(old_plan, new_plan) {
   }
 }
 
-// Nor is a file held to any other depot or radius than the command line's.
-claim before radius.refuse_beyond(checked, depot, radius) {
-  any cli.read<Options>(_, _, _, _, _) returned options {
-    identical(depot, options.depot) and radius == options.radius
-  } and any sheets.parse returned parsed { identical(checked, parsed.kiosks) }
-}
-
+// What's printed is the report, unchanged.
 claim before io.write_stdout(output) {
   any report.of_plans returned text { output == text.bytes }
 }
