@@ -22,6 +22,9 @@ pub type Plan {
   pub readonly returned: Shillings,
   pub readonly taken: List<Int>,  // the amount at each site, which is 0 if it isn't visited
 }
+  // Steps that only the proofs need. They tie `taken` to the stops and the totals, and keep the
+  // cash in whole units. They come first because they show that the later claims' indexes are in
+  // range.
   claim @taken.size == @day.sites.size
   claim every stop in @stops {
     stop.site < @taken.size and stop.amount != 0 and @taken[stop.site] == stop.amount
@@ -29,7 +32,10 @@ pub type Plan {
   claim every site, amount in @taken { amount == taken_from(site, @stops) }
   claim @collected == @taken.sum(amount => max(amount, 0))
   claim @delivered == @taken.sum(amount => max(-amount, 0))
+  claim @returned % @day.unit == 0
 
+  // Every claim from here on is a rule that users rely on, and that README.md calls proved.
+  //
   // The courier's cash never falls below zero or exceeds the insured limit.
   claim every made in 0..=@stops.size {
     0 <= cash_after(@day, @stops[..made]) <= @day.courier.limit
@@ -55,7 +61,6 @@ pub type Plan {
 
   // Every amount can be handed over in whole units.
   claim every stop in @stops { stop.amount % @day.unit == 0 }
-  claim @returned % @day.unit == 0
 
   // Each stop's times are those that the clock gives, from the start of the shift.
   claim every stop in @stops { (stop.times is none) == (@day.shift is none) }
